@@ -1,0 +1,14 @@
+# Notes
+
+## Open questions
+- Does the controller know what visitors do to the gates? The spec says that it "sees only its gauges", so it doesn't, unless staff put a gauge on that gate. Such a gauge shows the gate's opening and where its handle is set.
+- Should the forecast guess that rain which is falling will go on? It doesn't: it assumes that no more falls. So a long, steady rain lights a lamp only once enough has fallen to flood the village.
+- Has water that's exactly level with a bank crossed it? Here it hasn't. It has to be above the bank.
+
+## Rules that must always hold
+1. All the water poured in is stored, traveling or drained away, to the last unit.
+2. Water takes exactly a channel's delay to pass along it, and a gate never moves faster than its speed.
+3. A village's lamp is lit whenever the forecast crosses its bank, and is dark otherwise.
+4. The forecast never peeks at rain that has yet to fall, or at anything else that no gauge shows.
+5. Copying the river is cheap, and running a copy ahead never disturbs the real one.
+6. The notice reported for a flood is the time that the lamp had really been lit, without a break, when the flood began.
