@@ -1,0 +1,72 @@
+// The fixed parts of the table, as staff built them. All that changes is in `Water`, so the real
+// river and every copy of it share one River.
+
+// Positions in `River.places` and `River.channels`.
+pub type PlaceId = Size
+pub type ChannelId = Size
+
+pub type Positive = u32 where it >= 1
+
+// Rain falls only on trays, and only villages flood. Otherwise all places behave alike.
+pub type Kind = tray | pond | village(bank: u32)
+pub data Place { name: Text, kind: Kind }
+
+pub type Outfall = place(PlaceId) | sea
+
+// A gate narrows its channel. Its opening changes by at most `speed` in a tick.
+pub data Gate { name: Text, speed: Positive = 1, first_opening: u32 = 0 }
+
+pub data Channel {
+  source: PlaceId,
+  outfall: Outfall,
+  delay: Positive,  // the ticks that water takes from end to end
+  width: Positive,  // the most units that can enter in a tick
+  sill: u32 = 0,    // only the water above this level can enter
+  gate: Gate? = none,
+}
+
+// The channels that leave one place at the same sill, and so share the water above it.
+pub data Fork { source: PlaceId, sill: u32, channels: List<ChannelId> }
+
+pub data Village { place: PlaceId, bank: u32 }
+
+pub type River {
+  pub readonly places: List<Place>,  // from upstream to downstream
+  pub readonly channels: List<Channel>,
+  pub readonly forks: List<Fork>,  // from downstream to upstream, and the highest sill first
+  pub readonly gated: List<ChannelId>,
+  pub readonly villages: List<Village>,
+}
+
+pub fn Channel.runs_downstream(self) -> Bool {
+  match @outfall {
+    :place(place) => place > @source
+    :sea => true
+  }
+}
+
+pub fn River.new(take places: List<Place>, take channels: List<Channel>) -> River {
+  require channels.all(channel => channel.runs_downstream())
+
+  var gated = List<ChannelId>(), villages = List<Village>()
+  for id, channel in channels {
+    if channel.gate is not none { gated.push(id) }
+  }
+
+  for id, place in places {
+    if place.kind is :village(bank) { villages.push(Village { place: id, bank }) }
+  }
+
+  forks = group_into_forks(channels)
+  River { places, channels, forks, gated, villages }
+}
+
+fn group_into_forks(channels: [Channel]) -> List<Fork> {
+  var forks = Map<(PlaceId, u32), Fork>()
+  for id, channel in channels {
+    empty = Fork { source: channel.source, sill: channel.sill, channels: [] }
+    forks.get_or_insert((channel.source, channel.sill), empty).channels.push(id)
+  }
+
+  forks.values().sorted_by(fork => (-fork.source, -Int(fork.sill)))
+}

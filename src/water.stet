@@ -1,0 +1,117 @@
+// Everything on the table that moves: the water, and the gates. It's three flat lists of plain
+// numbers, so a copy is three block moves.
+import ./river { ChannelId, Fork, PlaceId, River }
+
+pub type Amount = Int where it >= 0
+
+// A channel's delay line is the ring `cells[start..end]`, with a cell for each tick of delay. The
+// cell at the cursor is the oldest.
+data Line { start: Size, end: Size, cursor: Size, inlet: Inlet }
+
+// How wide a channel's inlet is open, and the opening that its gate is moving toward. A channel
+// with no gate is always open to its full width.
+pub data Inlet { opening: u32, handle: u32 }
+
+pub type Water {
+  pub readonly levels: List<Amount>,
+  lines: List<Line>,
+  cells: List<u32>,
+  pub readonly poured: Int = 0,
+  pub readonly drained: Amount = 0,
+}
+  // All the water poured in is stored, traveling or drained away.
+  claim @poured == @levels.sum() + @cells.sum() + @drained
+
+// Returns a dry table.
+pub fn Water.new(river: River) -> Water {
+  claim result.poured == 0
+
+  var lines = List<Line>(), start: Size = 0
+  for channel in river.channels {
+    opening = channel.gate?.first_opening else channel.width
+    end = start + channel.delay
+    lines.push(Line { start, end, cursor: start, inlet: Inlet { opening, handle: opening } })
+    start = end
+  }
+
+  Water { levels: List.filled(river.places.size, 0), lines, cells: List.filled(start, u32(0)) }
+}
+
+pub fn Water.stored(self) -> Int {
+  claim result == @levels.sum()
+
+  @levels.sum(level => Int(level))
+}
+
+pub fn Water.traveling(self) -> Int {
+  claim result == @cells.sum()
+
+  @cells.sum(cell => Int(cell))
+}
+
+pub fn Water.inlet(self, channel: ChannelId) -> Inlet { @lines[channel].inlet }
+
+pub fn Water.pour(edit self, place: PlaceId, amount: Amount) {
+  claim @poured == old @poured + amount
+
+  @levels[place] += amount
+  @poured += amount
+}
+
+pub fn Water.turn_handle(edit self, channel: ChannelId, handle: u32) {
+  @lines[channel].inlet.handle = handle
+}
+
+// Lets one tick pass.
+pub fn Water.flow(edit self, river: River) {
+  claim @poured == old @poured
+  claim never allocates
+
+  for id in river.gated {
+    gate = river.channels[id].gate else panic("a gated channel has a gate")
+    @lines[id].inlet.move(gate.speed)
+  }
+
+  // The forks run from downstream to upstream, so each place has let its water out before any more
+  // reaches it. That's what lets one pass do both jobs.
+  for fork in river.forks { @flow_through(river, fork) }
+}
+
+fn Inlet.move(edit self, speed: u32) {
+  claim (Int(@opening) - old @opening).abs() <= speed
+  claim (Int(@handle) - @opening).abs() == max((Int(@handle) - old @opening).abs() - speed, 0)
+
+  if @opening < @handle {
+    @opening += min(speed, @handle - @opening)
+  } else {
+    @opening -= min(speed, @opening - @handle)
+  }
+}
+
+inline fn Water.flow_through(edit self, river: River, fork: Fork) {
+  var room = fork.channels.sum(id => Int(@lines[id].inlet.opening))
+  for id in fork.channels {
+    edit line = @lines[id]
+    entering = share(max(@levels[fork.source] - fork.sill, 0), line.inlet.opening, room)
+    room -= line.inlet.opening
+    @levels[fork.source] -= entering
+
+    arriving = replace(edit @cells[line.cursor], entering)
+    line.cursor = if line.cursor + 1 == line.end { line.start } else { line.cursor + 1 }
+    match river.channels[id].outfall {
+      :place(place) => @levels[place] += arriving
+      :sea => @drained += arriving
+    }
+  }
+}
+
+// Returns one channel's part of the spare water, in proportion to its opening and rounded up.
+// `room` is the total opening of this channel and those after it in its fork.
+fn share(spare: Amount, opening: u32, room: Int) -> u32 {
+  require opening <= room
+  claim result <= spare and result <= opening
+
+  // Most channels are alone in their fork, or dry, or full, and none of those needs a division.
+  if opening == room or spare == 0 or spare >= room { return u32(min(spare, Int(opening))) }
+  u32(spare.mul_div(opening, room, :ceiling) else panic("a share is at most its opening"))
+}

@@ -1,0 +1,68 @@
+import ./river { Channel, Gate, Place }
+
+fn ponds(count: Size, take channels: List<Channel>) -> River {
+  River(List.filled_by(count, id => Place { name: "pond{id}", kind: :pond }), channels)
+}
+
+// Pours water into the first place, and returns the river some ticks later.
+fn after(river: River, amount: Amount, ticks: Int) -> Water {
+  var water = Water(river)
+  water.pour(0, amount)
+  for _ in 0..ticks { water.flow(river) }
+  water
+}
+
+test "water that enters at tick 1 arrives exactly a delay later" {
+  delay = each(1..6)
+  river = ponds(2, [Channel { source: 0, outfall: :place(1), delay: u32(delay), width: 9 }])
+  expect after(river, 7, 1).traveling() == 7
+  expect after(river, 7, delay).levels == [0, 0]
+  expect after(river, 7, 1 + delay).levels == [0, 7]
+}
+
+test "a channel takes no more than its width, and nothing below its sill" {
+  river = ponds(1, [Channel { source: 0, outfall: :sea, delay: 2, width: 4, sill: 10 }])
+  early = after(river, 19, 3)
+  expect (early.stored(), early.traveling(), early.drained) == (10, 5, 4)
+  late = after(river, 19, 50)
+  expect (late.stored(), late.traveling(), late.drained) == (10, 0, 9)
+}
+
+test "a fork shares by width, and the odd unit goes to the first branch" {
+  river = ponds(3, [
+    Channel { source: 0, outfall: :place(1), delay: 1, width: 10 },
+    Channel { source: 0, outfall: :place(2), delay: 1, width: 20 },
+  ])
+
+  expect after(river, 9, 2).levels == [0, 3, 6]
+  expect after(river, 10, 2).levels == [0, 4, 6]
+  expect after(river, 100, 2).levels == [40, 10, 20]
+}
+
+test "the highest sill takes its water first" {
+  river = ponds(3, [
+    Channel { source: 0, outfall: :place(1), delay: 1, width: 4 },
+    Channel { source: 0, outfall: :place(2), delay: 1, width: 9, sill: 10 },
+  ])
+
+  expect after(river, 13, 2).levels == [2, 4, 3]
+}
+
+test "the widest channels share without overflow" {
+  wide = Channel { source: 0, outfall: :place(1), delay: 1, width: u32.max_value() }
+  river = ponds(3, [wide, Channel { ..wide, outfall: :place(2) }])
+  expect after(river, 8_000_000_001, 2).levels == [0, 4_000_000_001, 4_000_000_000]
+}
+
+test "a gate creeps toward its handle, and can turn back" {
+  gate = Gate { name: "sluice", speed: 3 }
+  river = ponds(1, [Channel { source: 0, outfall: :sea, delay: 1, width: 8, gate }])
+  var water = after(river, 100, 0), levels = List<Int>()
+  for handle in [8, 8, 8, 8, 1, 1, 1] {
+    water.turn_handle(0, u32(handle))
+    water.flow(river)
+    levels.push(water.levels[0])
+  }
+
+  expect levels == [97, 91, 83, 75, 70, 68, 67]
+}
