@@ -45,6 +45,14 @@ pub fn Channel.runs_downstream(self) -> Bool {
   }
 }
 
+pub fn find_place(places: [Place], name: Str) -> PlaceId? {
+  places.find_where(place => place.name == name)
+}
+
+pub fn find_gate(channels: [Channel], name: Str) -> ChannelId? {
+  channels.find_where(channel => channel.gate is some(gate) and gate.name == name)
+}
+
 pub fn River.new(take places: List<Place>, take channels: List<Channel>) -> River {
   require channels.all(channel => channel.runs_downstream())
 

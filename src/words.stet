@@ -1,0 +1,60 @@
+// Reads the form that river files and scripts share: a statement on each line, made of words, with
+// comments after a #.
+
+// A mistake in the file as a whole has no line number.
+pub data Mistake { line_number: Size?, message: Text }
+
+// The words of one line, which are read from left to right.
+pub type Statement { line_number: Size, words: List<Str>, position: Size = 0 }
+
+pub fn statements(text: Str) -> List<Statement> {
+  var found = List<Statement>()
+  for index, line in text.trim_prefix("\u{feff}").lines() {
+    words = line.cut('#').0.words().list()
+    if not words.is_empty() { found.push(Statement { line_number: index + 1, words }) }
+  }
+
+  found
+}
+
+pub fn Statement.mistake(self, message: Str) -> Mistake {
+  Mistake { line_number: @line_number, message }
+}
+
+// Returns a mistake which says that the next word isn't what was wanted.
+pub fn Statement.expected(self, wanted: Str) -> Mistake {
+  found = @words.get(@position).map(word => "found '{word}'") else "the line ends"
+  @mistake("expected {wanted}, but {found}")
+}
+
+// Steps past the next word if it's this keyword.
+pub fn Statement.accept(edit self, keyword: Str) -> Bool {
+  if @words.get(@position) != keyword { return false }
+  @position += 1
+  true
+}
+
+pub fn Statement.keyword(edit self, keyword: Str) {
+  if not @accept(keyword) { fail @expected("'{keyword}'") }
+}
+
+pub fn Statement.name(edit self) -> Text {
+  word = @words.get(@position) else fail @expected("a name")
+  @position += 1
+  word
+}
+
+pub fn Statement.number(edit self, least: u32 = 0, most: u32 = u32.max_value()) -> u32 {
+  claim if succeeds { least <= result <= most }
+
+  if @words.get(@position)?.to_int() is some(number) and least <= number <= most {
+    @position += 1
+    return u32(number)
+  }
+
+  fail @expected("a whole number from {least} to {most}")
+}
+
+pub fn Statement.end(self) {
+  if @position < @words.size { fail @expected("the end of the line") }
+}
