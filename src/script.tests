@@ -1,0 +1,47 @@
+import ./river_file
+
+fn small_river() -> River {
+  river_file.parse("tray Hills\npond Haor\nchannel Hills to Haor delay 1 width 5 gate Sluice")
+}
+
+// Returns each tick's actions.
+fn played(text: Str) -> List<Actions> {
+  var all = List<Actions>()
+  parse(text, small_river()).play((_, actions) => all.push(actions))
+  all
+}
+
+fn rainfall(text: Str) -> List<Int> {
+  played(text).map(actions => actions.rains.sum(rain => Int(rain.amount)))
+}
+
+fn complaint(text: Str) -> Text {
+  _ = parse(text, small_river()) catch mistake { return mistake.message }
+  "accepted"
+}
+
+test "showers add up, and may be listed in any order" {
+  expect rainfall("at 3 rain Hills 10\nrun 5\nat 2 rain Hills 1 for 3") == [0, 1, 11, 1, 0]
+}
+
+test "nothing happens after the run ends" {
+  expect rainfall("run 2\nat 2 rain Hills 4 for 4294967295\nat 4294967295 rain Hills 9") == [0, 4]
+}
+
+test "turns in one tick keep their order" {
+  ticks = played("run 3\nat 2 gate Sluice 5\nat 1 gate Sluice 3\nat 2 gate Sluice 0")
+  expect ticks.map(actions => actions.turns.map(turn => turn.handle)) == [[3], [5, 0], []]
+}
+
+test "mistakes in a script" {
+  expect complaint("") == "the script needs a line such as 'run 60'"
+  expect complaint("run 1\nrun 2") == "there's already a 'run' line"
+  expect complaint("rain Hills 1") == "expected run or at, but found 'rain'"
+  expect complaint("at 1 snow") == "expected rain or gate, but found 'snow'"
+  expect complaint("at 1 rain Haor 1") == "no tray is named 'Haor'"
+  expect complaint("at 1 gate Hills 1") == "no gate is named 'Hills'"
+  expect complaint("at 1 gate Sluice 6") == "expected a whole number from 0 to 5, but found '6'"
+  expect complaint("at 1 rain Hills 1 2") == "expected the end of the line, but found '2'"
+  expect complaint(each("run 0", "at 0 rain Hills 1", "at 1 rain Hills 1 for 0"))
+    == "expected a whole number from 1 to 4294967295, but found '0'"
+}
