@@ -69,6 +69,10 @@ pub fn River.new(take places: List<Place>, take channels: List<Channel>) -> Rive
   River { places, channels, forks, gated, villages }
 }
 
+pub fn River.gate(self, channel: ChannelId) -> read Gate {
+  @channels[channel].gate else panic("the channel has no gate")
+}
+
 fn group_into_forks(channels: [Channel]) -> List<Fork> {
   var forks = Map<(PlaceId, u32), Fork>()
   for id, channel in channels {

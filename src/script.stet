@@ -61,7 +61,23 @@ pub fn parse(text: Str, river: River) -> Script {
   }
 
   missing = Mistake { line_number: none, message: "the script needs a line such as 'run 60'" }
-  Script { ticks: ticks else fail missing, events: events.sorted_by(event => event.tick) }
+  script = Script { ticks: ticks else fail missing, events: events.sorted_by(event => event.tick) }
+  if script.most_water() > Int.max_value() {
+    fail Mistake { line_number: none, message: "this run could have too much water to count" }
+  }
+
+  script
+}
+
+fn Script.most_water(self) -> i128 {
+  var total = i128(0)
+  for event in @events {
+    if event.change is :shower(shower) and event.tick <= @ticks {
+      total += i128(shower.rain.amount) * min(shower.ticks_left, @ticks - event.tick + 1)
+    }
+  }
+
+  total
 }
 
 fn parse_change(edit statement: Statement, river: River) -> Change {

@@ -45,3 +45,9 @@ test "mistakes in a script" {
   expect complaint(each("run 0", "at 0 rain Hills 1", "at 1 rain Hills 1 for 0"))
     == "expected a whole number from 1 to 4294967295, but found '0'"
 }
+
+test "a run whose water wouldn't fit in 63 bits is refused" {
+  deluge = "at 1 rain Hills 4294967295 for 4294967295"
+  expect complaint("run 4294967295\n{deluge}") == "this run could have too much water to count"
+  expect complaint("run 1000000000\n{deluge}") == "accepted"
+}

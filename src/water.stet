@@ -67,10 +67,7 @@ pub fn Water.flow(edit self, river: River) {
   claim @poured == old @poured
   claim never allocates
 
-  for id in river.gated {
-    gate = river.channels[id].gate else panic("a gated channel has a gate")
-    @lines[id].inlet.move(gate.speed)
-  }
+  for id in river.gated { @lines[id].inlet.move(river.gate(id).speed) }
 
   // The forks run from downstream to upstream, so each place has let its water out before any more
   // reaches it. That's what lets one pass do both jobs.

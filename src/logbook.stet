@@ -1,0 +1,35 @@
+// The exact numbers of a run, as CSV with a row for each tick.
+import csv
+import ./exhibit { Exhibit }
+import ./river { River }
+import ./script { Script }
+
+// Runs the script, and passes each row to `write` as it's made.
+pub fn run<E>(river: River, script: Script, write: fn([u8]) fails E) {
+  write(header(river))
+  var exhibit = Exhibit(river), row = ""
+  script.play((tick, actions) => {
+    exhibit.tick(river, actions)
+    row.clear()
+    add_row(edit row, tick, river, exhibit)
+    write(row)
+  })
+}
+
+fn header(river: River) -> Text {
+  var writer = csv.Writer.for_programs(',', :lf)
+  writer.write_cell("tick")
+  for place in river.places { writer.write_cell("{place.name} level") }
+  for id in river.gated { writer.write_cell("{river.gate(id).name} opening") }
+  for total in ["poured", "stored", "traveling", "drained"] { writer.write_cell(total) }
+  writer.end_row()
+  writer.take_text()
+}
+
+fn add_row(edit row: Text, tick: Size, river: River, exhibit: Exhibit) {
+  water = exhibit.water
+  row.add("{tick}")
+  for level in water.levels { row.add(",{level}") }
+  for id in river.gated { row.add(",{water.inlet(id).opening}") }
+  row.add(",{water.poured},{water.stored()},{water.traveling()},{water.drained}\n")
+}
