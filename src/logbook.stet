@@ -21,6 +21,7 @@ fn header(river: River) -> Text {
   writer.write_cell("tick")
   for place in river.places { writer.write_cell("{place.name} level") }
   for id in river.gated { writer.write_cell("{river.gate(id).name} opening") }
+  for village in river.villages { writer.write_cell("{river.places[village.place].name} lamp") }
   for total in ["poured", "stored", "traveling", "drained"] { writer.write_cell(total) }
   writer.end_row()
   writer.take_text()
@@ -31,5 +32,6 @@ fn add_row(edit row: Text, tick: Size, river: River, exhibit: Exhibit) {
   row.add("{tick}")
   for level in water.levels { row.add(",{level}") }
   for id in river.gated { row.add(",{water.inlet(id).opening}") }
+  for village in 0..river.villages.size { row.add(",{Int(exhibit.controller.is_lit(village))}") }
   row.add(",{water.poured},{water.stored()},{water.traveling()},{water.drained}\n")
 }

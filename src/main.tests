@@ -6,6 +6,9 @@ const brook = """
   village Town bank 5
   channel Hills to Town delay 2 width 9
   channel Town to sea delay 1 width 4 gate Drain speed 2
+  gauge Hills
+  gauge Drain
+  forecast 2
   """
 
 fn with_brook(scene: fn()) {
@@ -18,13 +21,13 @@ fn refusal(exit_code: u8, message: Str) -> CommandResult {
 
 test "the numbers of a run, worked by hand" with scenarios {
   expected = """
-    tick,Hills level,Town level,Drain opening,poured,stored,traveling,drained
-    1,10,0,0,10,10,0,0
-    2,1,0,0,10,1,9,0
-    3,0,0,0,10,0,10,0
-    4,0,9,0,10,9,1,0
-    5,0,8,2,10,8,2,0
-    6,0,4,4,10,4,4,2
+    tick,Hills level,Town level,Drain opening,Town lamp,poured,stored,traveling,drained
+    1,10,0,0,0,10,10,0,0
+    2,1,0,0,1,10,1,9,0
+    3,0,0,0,1,10,0,10,0
+    4,0,9,0,1,10,9,1,0
+    5,0,8,2,1,10,8,2,0
+    6,0,4,4,0,10,4,4,2
 
     """
 

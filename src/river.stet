@@ -30,12 +30,17 @@ pub data Fork { source: PlaceId, sill: u32, channels: List<ChannelId> }
 
 pub data Village { place: PlaceId, bank: u32 }
 
+// A gauge shows a place's level, or a gate's opening and handle.
+pub type Gauge = level(PlaceId) | gate(ChannelId)
+
 pub type River {
   pub readonly places: List<Place>,  // from upstream to downstream
   pub readonly channels: List<Channel>,
   pub readonly forks: List<Fork>,  // from downstream to upstream, and the highest sill first
   pub readonly gated: List<ChannelId>,
   pub readonly villages: List<Village>,
+  pub readonly gauges: List<Gauge>,
+  pub readonly horizon: u32,  // how many ticks ahead the controller looks
 }
 
 pub fn Channel.runs_downstream(self) -> Bool {
@@ -53,7 +58,12 @@ pub fn find_gate(channels: [Channel], name: Str) -> ChannelId? {
   channels.find_where(channel => channel.gate is some(gate) and gate.name == name)
 }
 
-pub fn River.new(take places: List<Place>, take channels: List<Channel>) -> River {
+pub fn River.new(
+  take places: List<Place>,
+  take channels: List<Channel>,
+  take gauges: List<Gauge> = [],
+  horizon: u32 = 0,
+) -> River {
   require channels.all(channel => channel.runs_downstream())
 
   var gated = List<ChannelId>(), villages = List<Village>()
@@ -66,7 +76,7 @@ pub fn River.new(take places: List<Place>, take channels: List<Channel>) -> Rive
   }
 
   forks = group_into_forks(channels)
-  River { places, channels, forks, gated, villages }
+  River { places, channels, forks, gated, villages, gauges, horizon }
 }
 
 pub fn River.gate(self, channel: ChannelId) -> read Gate {

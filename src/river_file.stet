@@ -1,10 +1,15 @@
 // Reads the staff's description of the river. README.md gives the format.
-import ./river { Channel, Gate, Kind, Outfall, Place, PlaceId, River, find_gate, find_place }
+import ./river { Channel, Gate, Gauge, Outfall, Place, PlaceId, River, find_gate, find_place }
 import ./words { Mistake, Statement }
 
 const sea_name = "sea"
 
-type Draft { places: List<Place> = [], channels: List<Channel> = [] }
+type Draft {
+  places: List<Place> = [],
+  channels: List<Channel> = [],
+  gauges: List<Gauge> = [],
+  horizon: u32? = none,
+}
 
 pub fn parse(text: Str) -> River {
   var draft = Draft {}, statements = words.statements(text)
@@ -17,7 +22,9 @@ pub fn parse(text: Str) -> River {
     fail Mistake { line_number: none, message: "the river needs a tray, a pond or a village" }
   }
 
-  River(draft.places, draft.channels)
+  missing = Mistake { line_number: none, message: "the river needs a line such as 'forecast 20'" }
+  horizon = draft.horizon else fail missing
+  River(draft.places, draft.channels, draft.gauges, horizon)
 }
 
 fn Draft.read(edit self, edit statement: Statement) {
@@ -31,8 +38,15 @@ fn Draft.read(edit self, edit statement: Statement) {
     @places.push(Place { name, kind: :village(statement.number()) })
   } else if statement.accept("channel") {
     @channels.push(@channel(edit statement))
+  } else if statement.accept("gauge") {
+    gauge = @gauge(edit statement)
+    if @gauges.has(gauge) { fail statement.mistake("there's already a gauge there") }
+    @gauges.push(gauge)
+  } else if statement.accept("forecast") {
+    if @horizon is not none { fail statement.mistake("there's already a 'forecast' line") }
+    @horizon = statement.number()
   } else {
-    fail statement.expected("tray, pond, village or channel")
+    fail statement.expected("tray, pond, village, channel, gauge or forecast")
   }
 }
 
@@ -60,6 +74,13 @@ fn Draft.gate(self, edit statement: Statement, width: u32) -> Gate {
   if statement.accept("speed") { gate.speed = statement.number(least: 1) }
   if statement.accept("open") { gate.first_opening = statement.number(most: width) }
   gate
+}
+
+fn Draft.gauge(self, edit statement: Statement) -> Gauge {
+  name = statement.name()
+  if find_place(@places, name) is some(place) { return :level(place) }
+  if find_gate(@channels, name) is some(channel) { return :gate(channel) }
+  fail statement.mistake("no place or gate above is named '{name}'")
 }
 
 fn Draft.place(self, edit statement: Statement) -> PlaceId {

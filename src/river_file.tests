@@ -2,7 +2,7 @@ import ./river { Village }
 
 // Returns what's wrong with a line that follows two places.
 fn complaint(line: Str) -> Text {
-  _ = parse("tray A\npond B\n{line}") catch mistake {
+  _ = parse("tray A\npond B\n{line}\nforecast 5") catch mistake {
     expect mistake.line_number == 3
     return mistake.message
   }
@@ -19,11 +19,15 @@ test "every kind of statement, in a file saved on Windows" {
     "channel Hills to Haor delay 2 width 9",
     "channel Haor to সিলেট delay 3 width 8 sill 5 gate Sluice speed 2 open 4",
     "\tchannel সিলেট to sea delay 1 width 7 gate Drain",
+    "gauge Haor",
+    "gauge Drain",
+    "forecast 12",
   ]
 
   river = parse(lines.join("\r\n"))
   expect river.places.map(place => place.kind) == [:tray, :pond, :village(30)]
   expect river.villages == [Village { place: 2, bank: 30 }]
+  expect river.gauges == [:level(1), :gate(2)] and river.horizon == 12
   sluice = Gate { name: "Sluice", speed: 2, first_opening: 4 }
   drain = Gate { name: "Drain", speed: 1, first_opening: 0 }
   expect river.channels == [
@@ -63,6 +67,14 @@ test "mistakes in the river's shape" {
   expect complaint("village C") == "expected 'bank', but the line ends"
   expect complaint("channel A to B delay 1 width 5 gate G open 6")
     == "expected a whole number from 0 to 5, but found '6'"
-  expect complaint("lake C") == "expected tray, pond, village or channel, but found 'lake'"
+  expect complaint("lake C")
+    == "expected tray, pond, village, channel, gauge or forecast, but found 'lake'"
   expect parse("# nothing") fails Mistake { line_number: none, .. }
+}
+
+test "mistakes in the controller's equipment" {
+  expect complaint("gauge sea") == "no place or gate above is named 'sea'"
+  expect parse("pond A\ngauge A\ngauge A") fails Mistake { line_number: some(3), .. }
+  expect parse("pond A\nforecast 1\nforecast 1") fails Mistake { line_number: some(3), .. }
+  expect parse("pond A") fails Mistake { line_number: none, .. }
 }

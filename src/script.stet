@@ -62,15 +62,18 @@ pub fn parse(text: Str, river: River) -> Script {
 
   missing = Mistake { line_number: none, message: "the script needs a line such as 'run 60'" }
   script = Script { ticks: ticks else fail missing, events: events.sorted_by(event => event.tick) }
-  if script.most_water() > Int.max_value() {
+  if script.most_water(river) > Int.max_value() {
     fail Mistake { line_number: none, message: "this run could have too much water to count" }
   }
 
   script
 }
 
-fn Script.most_water(self) -> i128 {
+// Returns a limit on the water that the table or the controller will ever count. Besides the rain,
+// a gauge can add to the controller's estimate whatever it misjudged at either end of a channel.
+fn Script.most_water(self, river: River) -> i128 {
   var total = i128(0)
+  for channel in river.channels { total += 2 * i128(channel.width) * @ticks }
   for event in @events {
     if event.change is :shower(shower) and event.tick <= @ticks {
       total += i128(shower.rain.amount) * min(shower.ticks_left, @ticks - event.tick + 1)

@@ -1,7 +1,8 @@
 import ./river_file
 
 fn small_river() -> River {
-  river_file.parse("tray Hills\npond Haor\nchannel Hills to Haor delay 1 width 5 gate Sluice")
+  channel = "channel Hills to Haor delay 1 width 5 gate Sluice"
+  river_file.parse("tray Hills\npond Haor\n{channel}\nforecast 5")
 }
 
 // Returns each tick's actions.

@@ -1,6 +1,6 @@
 // Everything on the table that moves: the water, and the gates. It's three flat lists of plain
 // numbers, so a copy is three block moves.
-import ./river { ChannelId, Fork, PlaceId, River }
+import ./river { ChannelId, Fork, PlaceId, River, Village }
 
 pub type Amount = Int where it >= 0
 
@@ -37,6 +37,18 @@ pub fn Water.new(river: River) -> Water {
   Water { levels: List.filled(river.places.size, 0), lines, cells: List.filled(start, u32(0)) }
 }
 
+// Overwrites this with another state of the same river.
+pub fn Water.copy_from(edit self, other: Water) {
+  claim self == other
+  claim never allocates
+
+  @levels.copy_from(other.levels)
+  @lines.copy_from(other.lines)
+  @cells.copy_from(other.cells)
+  @poured = other.poured
+  @drained = other.drained
+}
+
 pub fn Water.stored(self) -> Int {
   claim result == @levels.sum()
 
@@ -51,6 +63,8 @@ pub fn Water.traveling(self) -> Int {
 
 pub fn Water.inlet(self, channel: ChannelId) -> Inlet { @lines[channel].inlet }
 
+pub fn Water.floods(self, village: Village) -> Bool { @levels[village.place] > village.bank }
+
 pub fn Water.pour(edit self, place: PlaceId, amount: Amount) {
   claim @poured == old @poured + amount
 
@@ -60,6 +74,17 @@ pub fn Water.pour(edit self, place: PlaceId, amount: Amount) {
 
 pub fn Water.turn_handle(edit self, channel: ChannelId, handle: u32) {
   @lines[channel].inlet.handle = handle
+}
+
+// Corrects an estimate. The difference counts as water that was poured in or scooped out.
+pub fn Water.set_level(edit self, place: PlaceId, level: Amount) {
+  @poured += level - @levels[place]
+  @levels[place] = level
+}
+
+// Corrects an estimate. A real gate only moves by `turn_handle` and `flow`.
+pub fn Water.set_inlet(edit self, channel: ChannelId, inlet: Inlet) {
+  @lines[channel].inlet = inlet
 }
 
 // Lets one tick pass.

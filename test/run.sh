@@ -18,7 +18,7 @@ expect_text() {
   grep -qF -- "$2" "$1" || { echo "expected '$2' in $1, but got: $(cat "$1")"; exit 1; }
 }
 
-printf 'tray Hills\nchannel Hills to sea delay 1 width 4\n' > river
+printf 'tray Hills\nchannel Hills to sea delay 1 width 4\nforecast 5\n' > river
 printf 'run 3\nat 1 rain Hills 10\n' > script
 expect_exit 0 "$PROGRAM" river script
 expect_text out '3,2,10,2,4,4'

@@ -1,0 +1,55 @@
+import ./river_file
+import ./script
+
+const valley = """
+  tray Hills
+  pond Haor
+  village Town bank 5
+  channel Hills to Haor delay 2 width 9
+  channel Haor to Town delay 3 width 9 gate Sluice speed 3 open 9
+  channel Town to sea delay 1 width 9
+  """
+
+// Returns a mark for each tick: . if the lamp is dark, * if it's lit, and ! or X for a flood with
+// the lamp lit or dark.
+fn lamps(equipment: Str, events: Str) -> Text {
+  river = river_file.parse("{valley}\n{equipment}")
+  var exhibit = Exhibit(river), marks = ""
+  script.parse("run 12\n{events}", river).play((_, actions) => {
+    exhibit.tick(river, actions)
+    marks.add(match (exhibit.water.floods(river.villages[0]), exhibit.controller.is_lit(0)) {
+      (false, false) => "."
+      (false, true) => "*"
+      (true, true) => "!"
+      (true, false) => "X"
+    })
+  })
+
+  marks
+}
+
+const storm = "at 3 rain Hills 9"
+
+test "the farther upstream the gauge, the earlier the warning" {
+  expect lamps("forecast 20\ngauge Hills", storm) == "..*******!.."
+  expect lamps("forecast 20\ngauge Haor", storm) == ".....****!.."
+  expect lamps("forecast 20\ngauge Town", storm) == ".........!.."
+  expect lamps("forecast 20", storm) == ".........X.."
+}
+
+test "the forecast reaches exactly as far as staff say" {
+  expect lamps("forecast 2\ngauge Hills", storm) == ".......**!.."
+  expect lamps("forecast 0\ngauge Hills", storm) == ".........!.."
+}
+
+test "water that's level with the bank hasn't crossed it, however many gauges it passes" {
+  equipment = "forecast 20\ngauge Hills\ngauge Haor\ngauge Town"
+  expect lamps(equipment, "at 3 rain Hills 5") == "............"
+  expect lamps(equipment, "at 3 rain Hills 6") == "..*******!.."
+}
+
+test "the controller only knows that a gate is closing if the gate has a gauge" {
+  events = "{storm}\nat 5 gate Sluice 0"
+  expect lamps("forecast 20\ngauge Hills\ngauge Sluice", events) == "..**........"
+  expect lamps("forecast 20\ngauge Hills", events) == "..********.."
+}
