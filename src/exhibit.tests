@@ -1,3 +1,4 @@
+import ./model { World }
 import ./river_file
 import ./script
 
@@ -52,4 +53,24 @@ test "the controller only knows that a gate is closing if the gate has a gauge" 
   events = "{storm}\nat 5 gate Sluice 0"
   expect lamps("forecast 20\ngauge Hills\ngauge Sluice", events) == "..**........"
   expect lamps("forecast 20\ngauge Hills", events) == "..********.."
+}
+
+test "with every gauge, a flood is foreseen once it's in range and visitors have stopped" (
+  generated: World,
+) {
+  var world = copy generated
+  world.add_every_gauge()
+  river = river_file.parse(world.river_text())
+  var exhibit = Exhibit(river), last_action = 0, last_dark = List.filled(river.villages.size, 0)
+  script.parse(world.script_text(), river).play((tick, actions) => {
+    exhibit.tick(river, actions)
+    expect exhibit.controller.estimate == exhibit.water
+    if actions != Actions {} { last_action = tick }
+    for index, village in river.villages {
+      if not exhibit.controller.is_lit(index) { last_dark[index] = tick }
+      if exhibit.water.levels[village.place] > village.bank {
+        expect last_dark[index] < max(last_action, tick - river.horizon)
+      }
+    }
+  })
 }
