@@ -1,8 +1,9 @@
-// rivergate RIVER SCRIPT
+// rivergate RIVER SCRIPT [--csv]
 import cli
 import io
 import system
 import ./logbook
+import ./report
 import ./river_file
 import ./script
 import ./words { Mistake }
@@ -11,6 +12,7 @@ import ./words { Mistake }
 data Options {
   river: cli.File,         // the staff's description of the river
   script: cli.FileOrDash,  // the visitor's script, or - for standard input
+  csv: Bool,               // print each tick's exact numbers in place of the report
 }
 
 Options is cli.Cli { river as "RIVER", script as "SCRIPT" }
@@ -33,7 +35,9 @@ fn load<T: Owned>(role: Str, path: Path?, parse: fn(Str) -> T fails Mistake) -> 
 fn run(options: Options) {
   river = load("river", options.river.path(), text => river_file.parse(text))
   visit = load("script", options.script.path(), text => script.parse(text, river))
-  io.with_stdout(write => logbook.run(river, visit, write)) catch e {
+  io.with_stdout(write => {
+    if options.csv { logbook.run(river, visit, write) } else { write(report.run(river, visit)) }
+  }) catch e {
     fail Failure { exit_code: 3, message: "the output is incomplete: {e}" }
   }
 }

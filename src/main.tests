@@ -11,6 +11,8 @@ const brook = """
   forecast 2
   """
 
+const shower = "run 6\nat 1 rain Hills 10\nat 4 gate Drain 4"
+
 fn with_brook(scene: fn()) {
   scenarios.run(main, autostart: false, files: [("brook", brook)], scene)
 }
@@ -32,8 +34,20 @@ test "the numbers of a run, worked by hand" with scenarios {
     """
 
   with_brook(() => {
-    input = "run 6\nat 1 rain Hills 10\nat 4 gate Drain 4"
-    expect run_command("brook -", input: input) == CommandResult { stdout: expected }
+    expect run_command("brook - --csv", input: shower) == CommandResult { stdout: expected }
+  })
+}
+
+test "the report of the same run" with scenarios {
+  expected = """
+    Town  flooded from tick 4 to 5, with 2 ticks of notice (its lamp lit at tick 2)
+
+    Water: 10 poured in = 4 stored + 4 traveling + 2 drained away
+
+    """
+
+  with_brook(() => {
+    expect run_command("brook -", input: shower) == CommandResult { stdout: expected }
   })
 }
 
@@ -61,4 +75,5 @@ test "damaged files are refused or run, and never panic" (position: u16, new_byt
   var rows = 0
   logbook.run(river, visit, _ => { rows += 1 })
   expect rows == 1 + visit.ticks
+  expect report.run(river, visit).ends_with("drained away\n")
 }

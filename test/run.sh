@@ -21,6 +21,9 @@ expect_text() {
 printf 'tray Hills\nchannel Hills to sea delay 1 width 4\nforecast 5\n' > river
 printf 'run 3\nat 1 rain Hills 10\n' > script
 expect_exit 0 "$PROGRAM" river script
+expect_text out '10 poured in = 2 stored + 4 traveling + 4 drained away'
+
+expect_exit 0 "$PROGRAM" river - --csv < script
 expect_text out '3,2,10,2,4,4'
 
 expect_exit 1 "$PROGRAM" script river

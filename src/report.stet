@@ -1,0 +1,69 @@
+// What visitors see after a run: how much notice each village had, and where the water went.
+import unicode
+import ./diary { Diary, Flood, Spell }
+import ./exhibit { Exhibit }
+import ./river { River }
+import ./script { Script }
+import ./water { Water }
+
+// Runs the script, and returns the report.
+pub fn run(river: River, script: Script) -> Text {
+  var exhibit = Exhibit(river), diaries = river.villages.map(_ => Diary())
+  script.play((_, actions) => {
+    exhibit.tick(river, actions)
+    for index, village in river.villages {
+      diaries[index].record(exhibit.controller.is_lit(index), exhibit.water.floods(village))
+    }
+  })
+
+  sections = [notices(river, diaries, script.ticks), balance(exhibit.water)]
+  sections.filter(section => not section.is_empty()).join("\n")
+}
+
+fn notices(river: River, diaries: [Diary], last_tick: Size) -> Text {
+  var rows = List<List<Text>>()
+  for index, village in river.villages {
+    for line_index, line in story(diaries[index], last_tick) {
+      rows.push([if line_index == 0 { river.places[village.place].name } else { "" }, line])
+    }
+  }
+
+  unicode.format_table(rows, [])
+}
+
+// Returns a line for each of a village's floods, and each warning that had none, earliest first.
+fn story(diary: Diary, last_tick: Size) -> List<Text> {
+  var lines = List<(Size, Text)>()
+  for flood in diary.floods {
+    line = "flooded {describe_spell(flood.spell, last_tick)}, with {describe_notice(flood)}"
+    lines.push((flood.spell.first, line))
+  }
+
+  for warning in diary.warnings {
+    if warning.came_true { continue }
+    outcome = if warning.spell.last == last_tick { "dry so far" } else { "dry while it lasted" }
+    lines.push(
+      (warning.spell.first, "warned {describe_spell(warning.spell, last_tick)}, but {outcome}")
+    )
+  }
+
+  if lines.is_empty() { return ["stayed dry"] }
+  lines.sorted_by(((tick, _)) => tick).map(((_, line)) => line)
+}
+
+fn describe_spell(spell: Spell, last_tick: Size) -> Text {
+  if spell.last == last_tick { return "from tick {spell.first} to the end" }
+  if spell.last == spell.first { return "at tick {spell.first}" }
+  "from tick {spell.first} to {spell.last}"
+}
+
+fn describe_notice(flood: Flood) -> Text {
+  ticks = flood.notice else return "no notice (its lamp was dark)"
+  if ticks == 0 { return "no notice (its lamp lit as the water came)" }
+  "{ticks.with_noun("tick", "ticks")} of notice (its lamp lit at tick {flood.spell.first - ticks})"
+}
+
+fn balance(water: Water) -> Text {
+  parts = "{water.stored()} stored + {water.traveling()} traveling + {water.drained} drained away"
+  "Water: {water.poured} poured in = {parts}\n"
+}
