@@ -40,6 +40,15 @@ test "the numbers of a run, worked by hand" with scenarios {
 
 test "the report of the same run" with scenarios {
   expected = """
+    tick              1
+    rain on Hills     ▇       10 in all
+    Hills (g)         ▇▁      peak 10
+    Town                 ██▆  peak 9, bank 5
+      lamp            ·**!!·
+      gate Drain (g)      ▄▇  opened 4 of 4
+
+    (g) has a gauge   █ over the bank   * lamp lit   ! flooded   X flooded, lamp dark
+
     Town  flooded from tick 4 to 5, with 2 ticks of notice (its lamp lit at tick 2)
 
     Water: 10 poured in = 4 stored + 4 traveling + 2 drained away

@@ -1,5 +1,6 @@
-// What visitors see after a run: how much notice each village had, and where the water went.
+// What visitors see after a run: the levels, each village's notice, and where the water went.
 import unicode
+import ./chart { Chart }
 import ./diary { Diary, Flood, Spell }
 import ./exhibit { Exhibit }
 import ./river { River }
@@ -8,15 +9,17 @@ import ./water { Water }
 
 // Runs the script, and returns the report.
 pub fn run(river: River, script: Script) -> Text {
-  var exhibit = Exhibit(river), diaries = river.villages.map(_ => Diary())
-  script.play((_, actions) => {
+  var exhibit = Exhibit(river), chart = Chart(river, script.ticks)
+  var diaries = river.villages.map(_ => Diary())
+  script.play((tick, actions) => {
     exhibit.tick(river, actions)
+    chart.record(river, tick, actions, exhibit)
     for index, village in river.villages {
       diaries[index].record(exhibit.controller.is_lit(index), exhibit.water.floods(village))
     }
   })
 
-  sections = [notices(river, diaries, script.ticks), balance(exhibit.water)]
+  sections = [chart.text(river), notices(river, diaries, script.ticks), balance(exhibit.water)]
   sections.filter(section => not section.is_empty()).join("\n")
 }
 

@@ -1,3 +1,5 @@
+import ./river_file
+
 test "a village's story has every kind of line, in order of time" {
   marks = "*.**!!.!.XX.**"
   var diary = Diary()
@@ -10,4 +12,34 @@ test "a village's story has every kind of line, in order of time" {
     "flooded from tick 10 to 11, with no notice (its lamp was dark)",
     "warned from tick 13 to the end, but dry so far",
   ]
+}
+
+fn report(river_text: Str, script_text: Str) -> Text {
+  river = river_file.parse(river_text)
+  run(river, script.parse(script_text, river))
+}
+
+test "a flood of one tick still shows when a column covers many" {
+  river = """
+    tray Hills
+    village Town bank 0
+    channel Hills to Town delay 1 width 1
+    channel Town to sea delay 1 width 1
+    forecast 0
+    """
+
+  text = report(river, "run 599\nat 23 rain Hills 1")
+  expect text.contains(" ··X{"·".repeat(57)}\n")
+  expect text.contains("Each column covers 10 ticks")
+  expect text.contains("Town  flooded at tick 25, with no notice (its lamp was dark)")
+}
+
+const surma: Str = embed "../examples/surma.river"
+const early: Str = embed "../examples/early.script"
+const late: Str = embed "../examples/late.script"
+
+test "in the examples, the sluice saves Sunamganj only if it's opened early" {
+  expect report(surma, early)
+    .contains("Sunamganj  warned from tick 7 to 9, but dry while it lasted\nHabiganj")
+  expect report(surma, late).contains("Sunamganj  flooded")
 }

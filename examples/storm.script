@@ -1,0 +1,5 @@
+# A storm crosses the hills, and nobody touches the sluice.
+run 60
+at 2 rain Barak     45 for 8
+at 5 rain Meghalaya 80 for 6
+at 8 rain Tripura   40 for 4
