@@ -25,8 +25,17 @@ pub data Channel {
   gate: Gate? = none,
 }
 
-// The channels that leave one place at the same sill, and so share the water above it.
-pub data Fork { source: PlaceId, sill: u32, channels: List<ChannelId> }
+// What a tick needs to know about a channel, packed to be read in order.
+//
+// A fork is the channels that leave one place at the same sill, and so share the water above it.
+// They're next to each other, and the first has their count in `fork_size`. The others have 0.
+pub data Outlet {
+  channel: ChannelId,
+  source: PlaceId,
+  outfall: Outfall,
+  sill: u32,
+  fork_size: Size,
+}
 
 pub data Village { place: PlaceId, bank: u32 }
 
@@ -36,7 +45,7 @@ pub type Gauge = level(PlaceId) | gate(ChannelId)
 pub type River {
   pub readonly places: List<Place>,  // from upstream to downstream
   pub readonly channels: List<Channel>,
-  pub readonly forks: List<Fork>,  // from downstream to upstream, and the highest sill first
+  pub readonly outlets: List<Outlet>,  // from downstream to upstream, and the highest sill first
   pub readonly gated: List<ChannelId>,
   pub readonly villages: List<Village>,
   pub readonly gauges: List<Gauge>,
@@ -75,20 +84,27 @@ pub fn River.new(
     if place.kind is :village(bank) { villages.push(Village { place: id, bank }) }
   }
 
-  forks = group_into_forks(channels)
-  River { places, channels, forks, gated, villages, gauges, horizon }
+  outlets = arrange_outlets(channels)
+  River { places, channels, outlets, gated, villages, gauges, horizon }
 }
 
 pub fn River.gate(self, channel: ChannelId) -> read Gate {
   @channels[channel].gate else panic("the channel has no gate")
 }
 
-fn group_into_forks(channels: [Channel]) -> List<Fork> {
-  var forks = Map<(PlaceId, u32), Fork>()
+fn arrange_outlets(channels: [Channel]) -> List<Outlet> {
+  var forks = Map<(PlaceId, u32), List<ChannelId>>(), outlets = List<Outlet>()
   for id, channel in channels {
-    empty = Fork { source: channel.source, sill: channel.sill, channels: [] }
-    forks.get_or_insert((channel.source, channel.sill), empty).channels.push(id)
+    forks.get_or_insert((channel.source, channel.sill), []).push(id)
   }
 
-  forks.values().sorted_by(fork => (-fork.source, -Int(fork.sill)))
+  for (source, sill) in reverse forks.keys().sorted() {
+    fork = forks[(source, sill)]
+    for index, id in fork {
+      fork_size = if index == 0 { fork.size } else { 0 }
+      outlets.push(Outlet { channel: id, source, outfall: channels[id].outfall, sill, fork_size })
+    }
+  }
+
+  outlets
 }

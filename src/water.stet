@@ -1,6 +1,6 @@
 // Everything on the table that moves: the water, and the gates. It's three flat lists of plain
 // numbers, so a copy is three block moves.
-import ./river { ChannelId, Fork, PlaceId, River, Village }
+import ./river { ChannelId, PlaceId, River, Village }
 
 pub type Amount = Int where it >= 0
 
@@ -94,9 +94,34 @@ pub fn Water.flow(edit self, river: River) {
 
   for id in river.gated { @lines[id].inlet.move(river.gate(id).speed) }
 
-  // The forks run from downstream to upstream, so each place has let its water out before any more
+  // The outlets run from downstream to upstream, so each place has let its water out before more
   // reaches it. That's what lets one pass do both jobs.
-  for fork in river.forks { @flow_through(river, fork) }
+  var room = 0
+  for index, outlet in river.outlets {
+    opening = @lines[outlet.channel].inlet.opening
+    spare = max(@levels[outlet.source] - outlet.sill, 0)
+    var entering = u32(min(spare, Int(opening)))
+    if outlet.fork_size != 1 {
+      for branch in river.outlets[index..index + outlet.fork_size] {
+        room += @lines[branch.channel].inlet.opening
+      }
+
+      entering = share(spare, opening, room)
+      room -= opening
+    }
+
+    @levels[outlet.source] -= entering
+    arriving = replace(edit @cells[@lines[outlet.channel].advance()], entering)
+    match outlet.outfall {
+      :place(place) => @levels[place] += arriving
+      :sea => @drained += arriving
+    }
+  }
+}
+
+// Returns the oldest cell's position, and makes that cell the newest.
+fn Line.advance(edit self) -> Size {
+  replace(edit @cursor, if @cursor + 1 == @end { @start } else { @cursor + 1 })
 }
 
 fn Inlet.move(edit self, speed: u32) {
@@ -110,30 +135,13 @@ fn Inlet.move(edit self, speed: u32) {
   }
 }
 
-inline fn Water.flow_through(edit self, river: River, fork: Fork) {
-  var room = fork.channels.sum(id => Int(@lines[id].inlet.opening))
-  for id in fork.channels {
-    edit line = @lines[id]
-    entering = share(max(@levels[fork.source] - fork.sill, 0), line.inlet.opening, room)
-    room -= line.inlet.opening
-    @levels[fork.source] -= entering
-
-    arriving = replace(edit @cells[line.cursor], entering)
-    line.cursor = if line.cursor + 1 == line.end { line.start } else { line.cursor + 1 }
-    match river.channels[id].outfall {
-      :place(place) => @levels[place] += arriving
-      :sea => @drained += arriving
-    }
-  }
-}
-
 // Returns one channel's part of the spare water, in proportion to its opening and rounded up.
 // `room` is the total opening of this channel and those after it in its fork.
 fn share(spare: Amount, opening: u32, room: Int) -> u32 {
   require opening <= room
   claim result <= spare and result <= opening
 
-  // Most channels are alone in their fork, or dry, or full, and none of those needs a division.
+  // A fork's last branch needs no division, and nor does a fork that's dry or full.
   if opening == room or spare == 0 or spare >= room { return u32(min(spare, Int(opening))) }
   u32(spare.mul_div(opening, room, :ceiling) else panic("a share is at most its opening"))
 }
