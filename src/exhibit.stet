@@ -1,5 +1,6 @@
 // The table as it runs: the real water, and the controller that watches it through the gauges.
 import ./controller { Controller }
+import ./forecast
 import ./gauges { Reading }
 import ./river { River }
 import ./script { Actions }
@@ -17,15 +18,51 @@ pub fn Exhibit.new(river: River) -> Exhibit {
   Exhibit { water: Water(river), controller: Controller(river) }
 }
 
-pub fn Exhibit.tick(edit self, river: River, actions: Actions) {
+pub fn Exhibit.tick(edit self, actions: Actions) {
   // What counts as poured in is exactly the visitors' rain.
   claim @water.poured == old @water.poured + actions.rains.sum(rain => rain.amount)
 
+  // A village with a gauge of its own is never under water with its lamp dark.
+  claim every index, village in @controller.river.villages {
+    if @controller.river.gauges.has(:level(village.place))
+        and @water.levels[village.place] > village.bank {
+      @controller.is_lit(index)
+    }
+  }
+
+  river = @controller.river
   @water.flow(river)
   for rain in actions.rains { @water.pour(rain.tray, rain.amount) }
   for turn in actions.turns { @water.turn_handle(turn.channel, turn.handle) }
 
   @readings.clear()
-  for gauge in river.gauges { @readings.push(gauges.read(gauge, @water)) }
-  @controller.tick(river, @readings)
+  for index, gauge in river.gauges {
+    invariant @readings.size == index
+    invariant every reading in @readings {
+      if reading is :level(place, level) { @water.levels.get(place) == level }
+    }
+
+    invariant every done in 0..index {
+      if river.gauges[done] is :level(place) {
+        @readings[done] is :level(read_at, _) and read_at == place
+      }
+    }
+
+    @readings.push(gauges.read(gauge, @water))
+  }
+
+  @controller.tick(@readings)
+  prove every at, gauge in river.gauges {
+    if gauge is :level(place) {
+      place < @water.levels.size and @controller.estimate.levels.get(place) == @water.levels[place]
+    }
+  } by {
+    prove controller.is_believed(@readings[at], @readings, @controller.estimate)
+  }
+
+  prove every village in river.villages {
+    if river.gauges.has(:level(village.place)) and @water.levels[village.place] > village.bank {
+      forecast.floods_after(river, @controller.estimate, village, 0)
+    }
+  }
 }

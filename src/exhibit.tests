@@ -17,7 +17,7 @@ fn lamps(equipment: Str, events: Str) -> Text {
   river = river_file.parse("{valley}\n{equipment}")
   var exhibit = Exhibit(river), marks = ""
   script.parse("run 12\n{events}", river).play((_, actions) => {
-    exhibit.tick(river, actions)
+    exhibit.tick(actions)
     marks.add(match (exhibit.water.floods(river.villages[0]), exhibit.controller.is_lit(0)) {
       (false, false) => "."
       (false, true) => "*"
@@ -63,7 +63,7 @@ test "with every gauge, a flood is foreseen once it's in range and visitors have
   river = river_file.parse(world.river_text())
   var exhibit = Exhibit(river), last_action = 0, last_dark = List.filled(river.villages.size, 0)
   script.parse(world.script_text(), river).play((tick, actions) => {
-    exhibit.tick(river, actions)
+    exhibit.tick(actions)
     expect exhibit.controller.estimate == exhibit.water
     if actions != Actions {} { last_action = tick }
     for index, village in river.villages {

@@ -9,7 +9,7 @@ pub fn run<E>(river: River, script: Script, write: fn([u8]) fails E) {
   write(header(river))
   var exhibit = Exhibit(river), row = ""
   script.play((tick, actions) => {
-    exhibit.tick(river, actions)
+    exhibit.tick(actions)
     row.clear()
     add_row(edit row, tick, river, exhibit)
     write(row)

@@ -12,7 +12,7 @@ pub fn run(river: River, script: Script) -> Text {
   var exhibit = Exhibit(river), chart = Chart(river, script.ticks)
   var diaries = river.villages.map(_ => Diary())
   script.play((tick, actions) => {
-    exhibit.tick(river, actions)
+    exhibit.tick(actions)
     chart.record(river, tick, actions, exhibit)
     for index, village in river.villages {
       diaries[index].record(exhibit.controller.is_lit(index), exhibit.water.floods(village))
