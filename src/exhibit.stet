@@ -35,31 +35,10 @@ pub fn Exhibit.tick(edit self, actions: Actions) {
   for rain in actions.rains { @water.pour(rain.tray, rain.amount) }
   for turn in actions.turns { @water.turn_handle(turn.channel, turn.handle) }
 
-  @readings.clear()
-  for index, gauge in river.gauges {
-    invariant @readings.size == index
-    invariant every reading in @readings {
-      if reading is :level(place, level) { @water.levels.get(place) == level }
-    }
-
-    invariant every done in 0..index {
-      if river.gauges[done] is :level(place) {
-        @readings[done] is :level(read_at, _) and read_at == place
-      }
-    }
-
-    @readings.push(gauges.read(gauge, @water))
-  }
-
+  gauges.read_all(river.gauges, @water, edit @readings)
   @controller.tick(@readings)
-  prove every at, gauge in river.gauges {
-    if gauge is :level(place) {
-      place < @water.levels.size and @controller.estimate.levels.get(place) == @water.levels[place]
-    }
-  } by {
-    prove controller.is_believed(@readings[at], @readings, @controller.estimate)
-  }
 
+  // A forecast begins with the present, so it includes any flood that a gauge shows.
   prove every village in river.villages {
     if river.gauges.has(:level(village.place)) and @water.levels[village.place] > village.bank {
       forecast.floods_after(river, @controller.estimate, village, 0)

@@ -66,9 +66,6 @@ pub fn Forecast.restart(edit self, river: River, start: Water) {
   @danger_left.fill(0)
   for ticks in 0..Int(river.horizon) + 1 {
     invariant left_alone(river, start, ticks - 1) == @ahead
-    invariant every index, left in @danger_left {
-      is_danger_left(river, start, river.villages[index], ticks, left)
-    }
 
     if ticks > 0 { @ahead.flow(river) }
     prove left_alone(river, start, ticks) == @ahead

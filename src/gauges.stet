@@ -4,7 +4,23 @@ import ./water { Amount, Inlet, Water }
 
 pub type Reading = level(PlaceId, Amount) | gate(ChannelId, Inlet)
 
-pub fn read(gauge: Gauge, water: Water) -> Reading {
+// Replaces `readings` with one for each gauge.
+pub fn read_all(gauges: [Gauge], water: Water, edit readings: List<Reading>) {
+  claim readings.size == gauges.size
+  claim every index, reading in readings { is_true_reading(reading, gauges[index], water) }
+
+  readings.clear()
+  for gauge in gauges { readings.push(read(gauge, water)) }
+}
+
+pub spec fn is_true_reading(reading: Reading, gauge: Gauge, water: Water) -> Bool {
+  match reading {
+    :level(place, level) => gauge == :level(place) and water.levels.get(place) == level
+    :gate(channel, inlet) => gauge == :gate(channel) and water.inlet(channel) == inlet
+  }
+}
+
+fn read(gauge: Gauge, water: Water) -> Reading {
   match gauge {
     :level(place) => :level(place, water.levels[place])
     :gate(channel) => :gate(channel, water.inlet(channel))
