@@ -12,3 +12,14 @@
 4. The forecast never peeks at rain that has yet to fall, or at anything else that no gauge shows.
 5. Copying the river is cheap, and running a copy ahead never disturbs the real one.
 6. The notice reported for a flood is the time that the lamp had really been lit, without a break, when the flood began.
+
+## Other rules that a user would notice
+- Water spends at least one tick in each place, on top of the channels' delays.
+- Floodwater stays in its village until the channels take it away. A place with no channel out keeps all that it gets.
+- Of the channels out of a place, those with the highest sill take their water first. Those with equal sills share in proportion to their openings, and each share is rounded up, in the order listed.
+- A script's lines may be in any order. Showers that overlap add up, the last of a gate's settings in one tick wins, and anything after the run's end doesn't happen.
+- The controller knows how each gate starts, and assumes that one with no gauge stays that way.
+- If a lamp stays lit from one flood to the next, the second flood's notice also counts from when it came on.
+- Names are compared exactly. Places and gates can't share one, and `sea` is reserved.
+- A run is refused if its rain, plus twice what its channels could carry, wouldn't fit in 63 bits.
+- Nothing else limits a river's size. Each tick of delay takes 12 bytes, so delays in the billions can run out of memory.

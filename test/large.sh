@@ -1,0 +1,39 @@
+#!/bin/sh
+# Runs the built program on far more than a tabletop holds, and checks the water's account.
+set -eu
+
+# Checks that a CSV run has this many ticks and this much rain, and that every row balances.
+expect_balanced() {
+  awk -F, -v ticks="$1" -v rain="$2" '
+    NR > 1 { poured = $(NF - 3); if (poured != $(NF - 2) + $(NF - 1) + $NF) unbalanced++ }
+    END { exit !(NR == ticks + 1 && poured == rain && !unbalanced) }
+  ' out || { echo "the run of $1 ticks doesn't account for its $2 units"; exit 1; }
+}
+
+# A long river. Each channel takes 3 ticks and each place 1, so the wave reaches V500 at tick 2001.
+awk 'BEGIN {
+  print "forecast 3000\ntray V0\ngauge V0"
+  for (i = 1; i <= 500; i++) {
+    print "village V" i " bank 50\nchannel V" (i - 1) " to V" i " delay 3 width 99"
+  }
+}' > river
+printf 'run 2100\nat 1 rain V0 80 for 20\n' > script
+"$PROGRAM" river script > out
+grep -q '^V500  flooded from tick 2001 to the end, with 2000 ticks of notice' out
+"$PROGRAM" river script --csv > out
+expect_balanced 2100 1600
+
+# A long visit, with rain at every tick, so that no forecast can be reused.
+cat > river <<'END'
+tray Hills
+village Town bank 5
+channel Hills to Town delay 40 width 9
+channel Town to sea delay 1 width 9
+gauge Hills
+forecast 50
+END
+awk 'BEGIN { print "run 200000"; for (i = 1; i <= 200000; i++) print "at", i, "rain Hills", i % 8 }' > script
+"$PROGRAM" river script > out
+[ "$(grep -c 'flooded from' out)" = 24995 ]
+"$PROGRAM" river script --csv > out
+expect_balanced 200000 700000
