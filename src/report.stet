@@ -63,7 +63,8 @@ fn describe_spell(spell: Spell, last_tick: Size) -> Text {
 fn describe_notice(flood: Flood) -> Text {
   ticks = flood.notice else return "no notice (its lamp was dark)"
   if ticks == 0 { return "no notice (its lamp lit as the water came)" }
-  "{ticks.with_noun("tick", "ticks")} of notice (its lamp lit at tick {flood.spell.first - ticks})"
+  unit = if ticks == 1 { "tick" } else { "ticks" }
+  "{ticks} {unit} of notice (its lamp lit at tick {flood.spell.first - ticks})"
 }
 
 fn balance(water: Water) -> Text {

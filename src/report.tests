@@ -43,3 +43,9 @@ test "in the examples, the sluice saves Sunamganj only if it's opened early" {
     .contains("Sunamganj  warned from tick 7 to 9, but dry while it lasted\nHabiganj")
   expect report(surma, late).contains("Sunamganj  flooded")
 }
+
+test "a notice is written like the report's other numbers" {
+  spell = Spell { first: 3000, last: 3000 }
+  expect describe_notice(Flood { spell, notice: 1 }).starts_with("1 tick of notice")
+  expect describe_notice(Flood { spell, notice: 2000 }).starts_with("2000 ticks of notice")
+}
