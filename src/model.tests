@@ -187,32 +187,117 @@ fn World.is_lit(self, estimate: State, village: Int) -> Bool {
   false
 }
 
-// Returns the rows of numbers that the program should print.
-pub fn World.expected_rows(self) -> List<Text> {
+// The table at the end of a tick.
+data Frame { real: State, poured: Int, lamps: List<Bool> }
+
+fn World.frames(self) -> List<Frame> {
   channels = @channels()
   openings = channels.map(channel => {
     min(channel.gate?.first_opening else channel.width(), channel.width())
   })
 
   var real = State { openings, handles: openings }, estimate = copy real
-  var rows = List<Text>(), poured = 0
-  for tick in 1..=run_ticks {
+  var frames = List<Frame>(), poured = 0
+  for _ in 1..=run_ticks {
     real.flow(channels)
     poured += @act(edit real)
     estimate.flow(channels)
     @read_gauges(real, edit estimate)
-
-    var row: List<Int> = [tick]
-    row.extend(real.levels[..place_count])
-    for id, channel in channels {
-      if channel.gate is not none { row.push(real.openings[id]) }
-    }
-
-    for village in 0..@banks.size { row.push(Int(@is_lit(estimate, village))) }
-    traveling = real.parcels.sum(parcel => parcel.amount)
-    row.extend([poured, real.levels[..place_count].sum(), traveling, real.levels[place_count]])
-    rows.push(row.map(number => "{number}").join(",") + "\n")
+    lamps = List.filled_by(@banks.size, village => @is_lit(estimate, village))
+    frames.push(Frame { real, poured, lamps })
   }
 
-  rows
+  frames
+}
+
+// Returns how much has been poured, and how much is stored, traveling and drained away.
+fn Frame.totals(self) -> [Int; 4] {
+  traveling = @real.parcels.sum(parcel => parcel.amount)
+  [@poured, @real.levels[..place_count].sum(), traveling, @real.levels[place_count]]
+}
+
+// Returns the rows of numbers that the program should print.
+pub fn World.expected_rows(self) -> List<Text> {
+  channels = @channels()
+  @frames().map(frame => {
+    var row: List<Int> = [frame.real.tick]
+    row.extend(frame.real.levels[..place_count])
+    for id, channel in channels {
+      if channel.gate is not none { row.push(frame.real.openings[id]) }
+    }
+
+    for is_lit in frame.lamps { row.push(Int(is_lit)) }
+    row.extend(frame.totals())
+    row.map(number => "{number}").join(",") + "\n"
+  })
+}
+
+// What the report should say.
+pub data Report {
+  peaks: List<Text> = [],  // the note beside each place's row in the chart
+  lamps: List<Text> = [],  // each village's row of marks
+  ending: Text = "",       // all that follows the chart
+}
+
+pub fn World.expected_report(self) -> Report {
+  frames = @frames()
+  var report = Report {}
+  for place in 0..place_count {
+    peak = frames.map(frame => frame.real.levels[place]).max() else panic("a run has ticks")
+    bank = @banks.get(place - first_village).map(level => ", bank {level}") else ""
+    report.peaks.push("{peak}{bank}")
+  }
+
+  for village, bank in @banks {
+    place = first_village + village
+    lit = frames.map(frame => frame.lamps[village])
+    flooded = frames.map(frame => frame.real.levels[place] > bank)
+    report.lamps.push(List.filled_by(run_ticks, at => mark(lit[at], flooded[at])).join(""))
+    report.ending.add("P{place}  {story(lit, flooded).join("\n    ")}\n")
+  }
+
+  [poured, stored, traveling, drained] = frames[run_ticks - 1].totals()
+  report.ending.add("\nWater: {poured} poured in = {stored} stored + {traveling} traveling")
+  report.ending.add(" + {drained} drained away\n")
+  report
+}
+
+fn mark(is_lit: Bool, is_flooded: Bool) -> Text {
+  ["·", "*", "X", "!"][Int(is_lit) + 2 * Int(is_flooded)]
+}
+
+// Returns a village's lines in the report, by looking back and ahead from each tick.
+fn story(lit: [Bool], flooded: [Bool]) -> List<Text> {
+  var lines = List<Text>()
+  for at in 0..run_ticks {
+    if spell_end(flooded, at) is some(end) {
+      lines.push("flooded {spell_text(at + 1, end)}, with {notice_text(lit[..=at])}")
+    } else if spell_end(lit, at) is some(end) and not flooded[at..end].has(true) {
+      outcome = if end == run_ticks { "so far" } else { "while it lasted" }
+      lines.push("warned {spell_text(at + 1, end)}, but dry {outcome}")
+    }
+  }
+
+  if lines.is_empty() { ["stayed dry"] } else { lines }
+}
+
+// If a spell begins at this position, returns its last tick.
+fn spell_end(is_on: [Bool], at: Int) -> Int? {
+  if not is_on[at] or is_on.get(at - 1) == true { return none }
+  at + (is_on[at..].find(false) else run_ticks - at)
+}
+
+fn spell_text(first: Int, last: Int) -> Text {
+  if last == run_ticks { return "from tick {first} to the end" }
+  if first == last { "at tick {first}" } else { "from tick {first} to {last}" }
+}
+
+// `lit` runs up to the flood's first tick.
+fn notice_text(lit: [Bool]) -> Text {
+  match lit.reversed().find(false) else lit.size {
+    0 => "no notice (its lamp was dark)"
+    1 => "no notice (its lamp lit as the water came)"
+    2 => "1 tick of notice (its lamp lit at tick {lit.size - 1})"
+    ticks => "{ticks - 1} ticks of notice (its lamp lit at tick {lit.size - ticks + 1})"
+  }
 }

@@ -1,3 +1,4 @@
+import ./model { World }
 import ./river_file
 
 test "a village's story has every kind of line, in order of time" {
@@ -17,6 +18,19 @@ test "a village's story has every kind of line, in order of time" {
 fn report(river_text: Str, script_text: Str) -> Text {
   river = river_file.parse(river_text)
   run(river, script.parse(script_text, river))
+}
+
+// Returns the rest of each line that has this label.
+fn after_each(chart: Str, label: Str) -> List<Text> {
+  chart.lines().filter_map(line => line.cut_text(label).1).map(rest => copy rest.trim())
+}
+
+test "the report's lamps, peaks, notices and totals match the plain model" (world: World) {
+  expected = world.expected_report()
+  (chart, ending) = report(world.river_text(), world.script_text()).cut_text("lamp dark\n\n")
+  expect ending == expected.ending
+  expect after_each(chart, "  lamp") == expected.lamps
+  expect after_each(chart, "  peak") == expected.peaks
 }
 
 test "a flood of one tick still shows when a column covers many" {
