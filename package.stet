@@ -6,3 +6,4 @@ limits src/main.stet
   only src/controller may use src/water.Water.set_level, src/water.Water.set_inlet
   only src/exhibit may use src/water.Water.pour, src/water.Water.turn_handle
   only src/report, src/logbook may use src/script.Script.play
+  only src/chronicle may use src/diary.Diary.record

@@ -1,25 +1,26 @@
 // What visitors see after a run: the levels, each village's notice, and where the water went.
 import unicode
 import ./chart { Chart }
+import ./chronicle { Chronicle }
 import ./diary { Diary, Flood, Spell }
-import ./exhibit { Exhibit }
 import ./river { River }
 import ./script { Script }
 import ./water { Water }
 
 // Runs the script, and returns the report.
 pub fn run(river: River, script: Script) -> Text {
-  var exhibit = Exhibit(river), chart = Chart(river, script.ticks)
-  var diaries = river.villages.map(_ => Diary())
+  var chronicle = Chronicle(river), chart = Chart(river, script.ticks)
   script.play((tick, actions) => {
-    exhibit.tick(actions)
-    chart.record(river, tick, actions, exhibit)
-    for index, village in river.villages {
-      diaries[index].record(exhibit.controller.is_lit(index), exhibit.water.floods(village))
-    }
+    chronicle.tick(actions)
+    chart.record(river, tick, actions, chronicle.exhibit)
   })
 
-  sections = [chart.text(river), notices(river, diaries, script.ticks), balance(exhibit.water)]
+  sections = [
+    chart.text(river),
+    notices(river, chronicle.diaries, script.ticks),
+    balance(chronicle.exhibit.water),
+  ]
+
   sections.filter(section => not section.is_empty()).join("\n")
 }
 
