@@ -51,6 +51,59 @@ pub type River {
   pub readonly gauges: List<Gauge>,
   pub readonly horizon: u32,  // how many ticks ahead the controller looks
 }
+  claim every channel in @channels { channel.runs_downstream() and channel.source < @places.size }
+
+  // The lists that a tick reads have each channel, gate and village once, as staff described it.
+  claim are_outlets_of(@outlets, @channels) and are_in_order(@outlets) and are_forked(@outlets)
+  claim @gated.all_distinct(id => id)
+  claim every id in @gated { id < @channels.size }
+  claim every id, channel in @channels { @gated.has(id) == (channel.gate is not none) }
+  claim @villages.all_distinct(village => village.place)
+  claim every village in @villages { @places.get(village.place)?.kind == :village(village.bank) }
+  claim every id, place in @places {
+    if place.kind is :village(_) { @villages.any(village => village.place == id) }
+  }
+
+pub spec fn are_outlets_of(outlets: [Outlet], channels: [Channel]) -> Bool {
+  outlets.all_distinct(outlet => outlet.channel)
+    and every id in 0..channels.size { outlets.any(outlet => outlet.channel == id) }
+    and every outlet in outlets {
+      channels.get(outlet.channel) is some(channel)
+        and outlet.source == channel.source
+        and outlet.outfall == channel.outfall
+        and outlet.sill == channel.sill
+    }
+}
+
+pub spec fn are_in_order(outlets: [Outlet]) -> Bool {
+  every later in 0..outlets.size {
+    every earlier in 0..later { outlets[earlier].source >= outlets[later].source }
+  }
+}
+
+// Whether each `fork_size` is right.
+pub spec fn are_forked(outlets: [Outlet]) -> Bool {
+  every index, outlet in outlets {
+    if starts_fork(outlets, index) {
+      is_fork(outlets, index, index + outlet.fork_size)
+    } else {
+      outlet.fork_size == 0
+    }
+  }
+}
+
+pub spec fn is_fork(outlets: [Outlet], start: Int, end: Int) -> Bool {
+  0 <= start < end <= outlets.size
+    and starts_fork(outlets, end)
+    and every index in start + 1..end { not starts_fork(outlets, index) }
+}
+
+// The end of the list counts as a start too.
+pub spec fn starts_fork(outlets: [Outlet], index: Int) -> Bool {
+  not (0 < index < outlets.size)
+    or outlets[index].source != outlets[index - 1].source
+    or outlets[index].sill != outlets[index - 1].sill
+}
 
 pub fn Channel.runs_downstream(self) -> Bool {
   match @outfall {
@@ -73,7 +126,9 @@ pub fn River.new(
   take gauges: List<Gauge> = [],
   horizon: u32 = 0,
 ) -> River {
-  require channels.all(channel => channel.runs_downstream())
+  require channels.all(channel => channel.runs_downstream() and channel.source < places.size)
+  claim result.places == places and result.channels == channels
+  claim result.gauges == gauges and result.horizon == horizon
 
   var gated = List<ChannelId>(), villages = List<Village>()
   for id, channel in channels {
@@ -93,18 +148,56 @@ pub fn River.gate(self, channel: ChannelId) -> read Gate {
 }
 
 fn arrange_outlets(channels: [Channel]) -> List<Outlet> {
-  var forks = Map<(PlaceId, u32), List<ChannelId>>(), outlets = List<Outlet>()
-  for id, channel in channels {
-    forks.get_or_insert((channel.source, channel.sill), []).push(id)
-  }
+  claim are_outlets_of(result, channels) and are_in_order(result) and are_forked(result)
 
-  for (source, sill) in reverse forks.keys().sorted() {
-    fork = forks[(source, sill)]
-    for index, id in fork {
-      fork_size = if index == 0 { fork.size } else { 0 }
-      outlets.push(Outlet { channel: id, source, outfall: channels[id].outfall, sill, fork_size })
-    }
-  }
+  var outlets = List.filled_by(channels.size, id => {
+    Channel { source, outfall, sill, .. } = channels[id]
+    Outlet { channel: id, source, outfall, sill, fork_size: 0 }
+  })
 
+  spec listed = outlets
+  prove every id in 0..channels.size { listed[id].channel == id }
+  prove are_outlets_of(listed, channels)
+  outlets.sort_by(outlet => (-outlet.source, -Int(outlet.sill)))
+  proof permutation_distinct(outlets, listed, outlet => outlet.channel)
+  prove are_outlets_of(outlets, channels)
+  prove are_in_order(outlets)
+  spec sorted = outlets
+  count_forks(edit outlets)
+  prove every index, outlet in sorted { outlets[index].channel == outlet.channel }
   outlets
+}
+
+// Sets each `fork_size`.
+fn count_forks(edit outlets: [Outlet]) {
+  claim are_forked(outlets)
+  claim every index, outlet in outlets {
+    outlet == Outlet { ..(old outlets)[index], fork_size: outlet.fork_size }
+  }
+
+  var end = outlets.size
+  for index in reverse 0..outlets.size {
+    invariant index <= end <= outlets.size and starts_fork(old outlets, end)
+    invariant every at, outlet in outlets {
+      outlet == Outlet { ..(old outlets)[at], fork_size: outlet.fork_size }
+    }
+
+    invariant every at in index..end { not starts_fork(old outlets, at) }
+    invariant every at in index..outlets.size {
+      if starts_fork(old outlets, at) {
+        is_fork(old outlets, at, at + outlets[at].fork_size)
+      } else {
+        outlets[at].fork_size == 0
+      }
+    }
+
+    outlet = outlets[index]
+    is_first = index == 0
+      or outlets[index - 1].source != outlet.source
+      or outlets[index - 1].sill != outlet.sill
+    outlets[index].fork_size = if is_first { end - index } else { 0 }
+    if is_first { end = index }
+  }
+
+  prove every at in 0..=outlets.size { starts_fork(outlets, at) == starts_fork(old outlets, at) }
 }
