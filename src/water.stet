@@ -1,5 +1,6 @@
 // Everything on the table that moves: the water, and the gates. It's three flat lists of plain
 // numbers, so a copy is three block moves.
+import ./laws { has_moved }
 import ./river { ChannelId, PlaceId, River, Village }
 
 pub type Amount = Int where it >= 0
@@ -61,6 +62,11 @@ pub fn Water.traveling(self) -> Int {
   @cells.sum(cell => Int(cell))
 }
 
+// Whether this has a level for each of the river's places, and a line for each of its channels.
+pub spec fn Water.fits(self, river: River) -> Bool {
+  @levels.size == river.places.size and @lines.size == river.channels.size
+}
+
 pub fn Water.inlet(self, channel: ChannelId) -> Inlet { @lines[channel].inlet }
 
 pub fn Water.floods(self, village: Village) -> Bool { @levels[village.place] > village.bank }
@@ -89,10 +95,12 @@ pub fn Water.set_inlet(edit self, channel: ChannelId, inlet: Inlet) {
 
 // Lets one tick pass.
 pub fn Water.flow(edit self, river: River) {
+  require @levels.size == river.places.size and @lines.size == river.channels.size
   claim @poured == old @poured
+  claim laws.gates_moved(river, old self, self)
   claim never allocates
 
-  for id in river.gated { @lines[id].inlet.move(river.gate(id).speed) }
+  move_gates(edit @lines, river)
 
   // The outlets run from downstream to upstream, so each place has let its water out before more
   // reaches it. That's what lets one pass do both jobs.
@@ -116,6 +124,28 @@ pub fn Water.flow(edit self, river: River) {
       :place(place) => @levels[place] += arriving
       :sea => @drained += arriving
     }
+  }
+}
+
+inline fn move_gates(edit lines: [Line], river: River) {
+  proved require lines.size == river.channels.size
+  claim every id, line in lines {
+    line == Line { ..(old lines)[id], inlet: line.inlet }
+      and has_moved(river.channels[id], (old lines)[id].inlet, line.inlet)
+  }
+
+  for index, id in river.gated {
+    invariant every other, line in lines {
+      before = (old lines)[other]
+      line == Line { ..before, inlet: line.inlet }
+        and if river.gated[..index].has(other) {
+          has_moved(river.channels[other], before.inlet, line.inlet)
+        } else {
+          line == before
+        }
+    }
+
+    lines[id].inlet.move(river.gate(id).speed)
   }
 }
 
