@@ -2,6 +2,7 @@
 import ./controller { Controller }
 import ./forecast
 import ./gauges { Reading }
+import ./laws
 import ./river { River }
 import ./script { Actions }
 import ./water { Water }
@@ -11,6 +12,12 @@ pub type Exhibit {
   pub readonly controller: Controller,
   readings: List<Reading> = [],  // kept only to reuse its memory
 }
+  claim @water.fits(@controller.river)
+
+  // A channel holds one batch of water for each tick of its delay.
+  claim every id, channel in @controller.river.channels {
+    @water.in_transit(id).size == channel.delay
+  }
 
 pub fn Exhibit.new(river: River) -> Exhibit {
   claim result.water.poured == 0
@@ -19,6 +26,9 @@ pub fn Exhibit.new(river: River) -> Exhibit {
 }
 
 pub fn Exhibit.tick(edit self, actions: Actions) {
+  claim identical(@controller.river, old @controller.river)
+  claim laws.channels_advanced(@controller.river, old @water, @water)
+
   // What counts as poured in is exactly the visitors' rain.
   claim @water.poured == old @water.poured + actions.rains.sum(rain => rain.amount)
 

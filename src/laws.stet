@@ -19,3 +19,12 @@ pub spec fn has_moved(channel: Channel, before: Inlet, after: Inlet) -> Bool {
 }
 
 spec fn gap(a: Int, b: Int) -> Int { (a - b).abs() }
+
+pub spec fn channels_advanced(river: River, before: Water, after: Water) -> Bool {
+  every id in 0..river.channels.size { has_advanced(before.in_transit(id), after.in_transit(id)) }
+}
+
+// A channel's oldest water leaves, and all the rest comes one tick nearer to the end.
+pub spec fn has_advanced(before: [u32], after: [u32]) -> Bool {
+  after.size == before.size >= 1 and after[..after.size - 1] == before[1..]
+}

@@ -1,6 +1,6 @@
 // Everything on the table that moves: the water, and the gates. It's three flat lists of plain
 // numbers, so a copy is three block moves.
-import ./laws { has_moved }
+import ./laws { has_advanced, has_moved }
 import ./river { ChannelId, PlaceId, River, Village }
 
 pub type Amount = Int where it >= 0
@@ -22,13 +22,31 @@ pub type Water {
 }
   // All the water poured in is stored, traveling or drained away.
   claim @poured == @levels.sum() + @cells.sum() + @drained
+  claim are_rings(@lines, @cells.size)
+
+// Whether each line has a ring of its own among the cells.
+spec fn are_rings(lines: [Line], cell_count: Int) -> Bool {
+  every line in lines { line.start <= line.cursor < line.end <= cell_count }
+    and every later in 0..lines.size {
+      every earlier in 0..later { lines[earlier].end <= lines[later].start }
+    }
+}
+
+spec fn Line.queue(self, cells: [u32]) -> [u32] {
+  if not (@start <= @cursor <= @end <= cells.size) { return [] }
+  cells[@cursor..@end] + cells[@start..@cursor]
+}
 
 // Returns a dry table.
 pub fn Water.new(river: River) -> Water {
-  claim result.poured == 0
+  claim result.poured == 0 and result.fits(river)
+  claim every id, channel in river.channels { result.in_transit(id).size == channel.delay }
 
   var lines = List<Line>(), start: Size = 0
-  for channel in river.channels {
+  for id, channel in river.channels {
+    invariant lines.size == id and are_rings(lines, start)
+    invariant every done, line in lines { line.end - line.start == river.channels[done].delay }
+
     opening = channel.gate?.first_opening else channel.width
     end = start + channel.delay
     lines.push(Line { start, end, cursor: start, inlet: Inlet { opening, handle: opening } })
@@ -67,6 +85,16 @@ pub spec fn Water.fits(self, river: River) -> Bool {
   @levels.size == river.places.size and @lines.size == river.channels.size
 }
 
+// What's traveling in a channel, with a batch for each tick, from the oldest to the newest.
+pub spec fn Water.in_transit(self, channel: Int) -> [u32] {
+  line = @lines.get(channel) else return []
+  line.queue(@cells)
+}
+
+pub spec fn Water.just_entered(self, channel: Int) -> u32 { @in_transit(channel).last() else 0 }
+
+pub spec fn Water.next_to_leave(self, channel: Int) -> u32 { @in_transit(channel).first() else 0 }
+
 pub fn Water.inlet(self, channel: ChannelId) -> Inlet { @lines[channel].inlet }
 
 pub fn Water.floods(self, village: Village) -> Bool { @levels[village.place] > village.bank }
@@ -98,14 +126,30 @@ pub fn Water.flow(edit self, river: River) {
   require @levels.size == river.places.size and @lines.size == river.channels.size
   claim @poured == old @poured
   claim laws.gates_moved(river, old self, self)
+  claim laws.channels_advanced(river, old self, self)
   claim never allocates
 
   move_gates(edit @lines, river)
 
   // The outlets run from downstream to upstream, so each place has let its water out before more
   // reaches it. That's what lets one pass do both jobs.
+  spec lines_before = @lines
+  spec cells_before = @cells
+  spec var done = List.filled(river.channels.size, false)
   var room = 0
   for index, outlet in river.outlets {
+    invariant are_rings(@lines, @cells.size) and done.size == @lines.size == river.channels.size
+    invariant every at, other in river.outlets { done[other.channel] == (at < index) }
+    invariant every id, line in @lines {
+      before = lines_before[id]
+      line.inlet == before.inlet
+        and if done[id] {
+          has_advanced(before.queue(cells_before), line.queue(@cells))
+        } else {
+          line.queue(@cells) == before.queue(cells_before)
+        }
+    }
+
     opening = @lines[outlet.channel].inlet.opening
     spare = max(@levels[outlet.source] - outlet.sill, 0)
     var entering = u32(min(spare, Int(opening)))
@@ -119,7 +163,8 @@ pub fn Water.flow(edit self, river: River) {
     }
 
     @levels[outlet.source] -= entering
-    arriving = replace(edit @cells[@lines[outlet.channel].advance()], entering)
+    arriving = pass(edit @lines, edit @cells, outlet.channel, entering)
+    spec done = done.with_item_at(outlet.channel, true)
     match outlet.outfall {
       :place(place) => @levels[place] += arriving
       :sea => @drained += arriving
@@ -147,6 +192,24 @@ inline fn move_gates(edit lines: [Line], river: River) {
 
     lines[id].inlet.move(river.gate(id).speed)
   }
+}
+
+// Moves one channel's water on by a tick, and returns what comes out of it.
+inline fn pass(edit lines: [Line], edit cells: [u32], channel: ChannelId, entering: u32) -> u32 {
+  proved require are_rings(lines, cells.size)
+  claim are_rings(lines, cells.size)
+  claim cells.sum() + result == (old cells).sum() + entering
+  claim every id, line in lines {
+    before = (old lines)[id]
+    line.inlet == before.inlet
+      and if id == channel {
+        [result] + line.queue(cells) == before.queue(old cells) + [entering]
+      } else {
+        line.queue(cells) == before.queue(old cells)
+      }
+  }
+
+  replace(edit cells[lines[channel].advance()], entering)
 }
 
 // Returns the oldest cell's position, and makes that cell the newest.
