@@ -1,6 +1,6 @@
 // What one tick does to the table, in the terms that staff describe it. `Water.flow` is proved to
 // keep these laws. They know nothing of its rings and outlets, and share no logic with it.
-import ./river { Channel, River }
+import ./river { Channel, Outfall, River }
 import ./water { Inlet, Water }
 
 pub spec fn gates_moved(river: River, before: Water, after: Water) -> Bool {
@@ -27,4 +27,46 @@ pub spec fn channels_advanced(river: River, before: Water, after: Water) -> Bool
 // A channel's oldest water leaves, and all the rest comes one tick nearer to the end.
 pub spec fn has_advanced(before: [u32], after: [u32]) -> Bool {
   after.size == before.size >= 1 and after[..after.size - 1] == before[1..]
+}
+
+// What enters a channel comes from its source, and what leaves it goes to its outfall. Nothing else
+// changes a level, or reaches the sea.
+pub spec fn water_routed(river: River, before: Water, after: Water) -> Bool {
+  before.fits(river)
+    and after.fits(river)
+    and after.drained == before.drained + total_to(river, :sea, arrived(river, before))
+    and every place, level in after.levels {
+      level
+        == kept(river, before, after, place)
+          + total_to(river, :place(place), arrived(river, before))
+    }
+}
+
+// What a place has left once it has let its water out, and before any arrives.
+spec fn kept(river: River, before: Water, after: Water, place: Int) -> Int {
+  (before.levels.get(place) else 0) - total_from(river, place, entered(river, after))
+}
+
+// What entered each channel in the tick that led to `after`.
+pub spec fn entered(river: River, after: Water) -> [Int] {
+  range_list(0, river.channels.size).map(id => Int(after.just_entered(id)))
+}
+
+// What comes out of each channel in the tick that follows `before`.
+pub spec fn arrived(river: River, before: Water) -> [Int] {
+  range_list(0, river.channels.size).map(id => Int(before.next_to_leave(id)))
+}
+
+pub spec fn total_from(river: River, place: Int, amounts: [Int]) -> Int {
+  total(river, amounts, channel => channel.source == place)
+}
+
+pub spec fn total_to(river: River, outfall: Outfall, amounts: [Int]) -> Int {
+  total(river, amounts, channel => channel.outfall == outfall)
+}
+
+// Takes an amount for each channel, and adds up those of the channels that count.
+pub spec fn total(river: River, amounts: [Int], counts: fn(Channel) -> Bool) -> Int {
+  range_list(0, river.channels.size)
+    .sum(id => if counts(river.channels[id]) { amounts.get(id) else 0 } else { 0 })
 }

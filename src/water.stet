@@ -1,7 +1,9 @@
 // Everything on the table that moves: the water, and the gates. It's three flat lists of plain
 // numbers, so a copy is three block moves.
-import ./laws { has_advanced, has_moved }
-import ./river { ChannelId, PlaceId, River, Village }
+part proofs/water
+
+import ./laws { has_moved, total_from, total_to }
+import ./river { Channel, ChannelId, Outfall, PlaceId, River, Village }
 
 pub type Amount = Int where it >= 0
 
@@ -127,28 +129,21 @@ pub fn Water.flow(edit self, river: River) {
   claim @poured == old @poured
   claim laws.gates_moved(river, old self, self)
   claim laws.channels_advanced(river, old self, self)
+  claim laws.water_routed(river, old self, self)
   claim never allocates
 
   move_gates(edit @lines, river)
 
   // The outlets run from downstream to upstream, so each place has let its water out before more
   // reaches it. That's what lets one pass do both jobs.
-  spec lines_before = @lines
-  spec cells_before = @cells
-  spec var done = List.filled(river.channels.size, false)
+  spec moved = @lines
+  spec var progress = Progress.start(river)
   var room = 0
   for index, outlet in river.outlets {
-    invariant are_rings(@lines, @cells.size) and done.size == @lines.size == river.channels.size
-    invariant every at, other in river.outlets { done[other.channel] == (at < index) }
-    invariant every id, line in @lines {
-      before = lines_before[id]
-      line.inlet == before.inlet
-        and if done[id] {
-          has_advanced(before.queue(cells_before), line.queue(@cells))
-        } else {
-          line.queue(@cells) == before.queue(cells_before)
-        }
-    }
+    invariant @lines.size == moved.size
+      and every id, line in @lines { line.inlet == moved[id].inlet }
+    invariant progress.is_at(river, index) and progress.has_lines(old self, @lines, @cells)
+    invariant progress.has_levels(river, old self, @levels, @drained)
 
     opening = @lines[outlet.channel].inlet.opening
     spare = max(@levels[outlet.source] - outlet.sill, 0)
@@ -164,12 +159,19 @@ pub fn Water.flow(edit self, river: River) {
 
     @levels[outlet.source] -= entering
     arriving = pass(edit @lines, edit @cells, outlet.channel, entering)
-    spec done = done.with_item_at(outlet.channel, true)
     match outlet.outfall {
       :place(place) => @levels[place] += arriving
       :sea => @drained += arriving
     }
+
+    proof totals_grow(river, progress.entered, outlet.channel, entering)
+    proof totals_grow(river, progress.arrived, outlet.channel, arriving)
+    spec progress = progress.after(outlet.channel, entering, arriving)
   }
+
+  prove every id in 0..river.channels.size { progress.is_done[id] }
+  prove progress.entered == laws.entered(river, self)
+  prove progress.arrived == laws.arrived(river, old self)
 }
 
 inline fn move_gates(edit lines: [Line], river: River) {
