@@ -76,6 +76,7 @@ Proved, for every run that doesn't stop with a panic:
 - After every tick, all the rain poured in is stored, traveling or drained away, to the last unit.
 - Water takes exactly a channel's delay to pass along it, whatever visitors do meanwhile.
 - What enters a channel comes from its source, and what leaves it goes to its outfall. Apart from rain, nothing else changes a level or reaches the sea.
+- A channel takes no more than its opening, nothing from below its sill, and nothing that arrived in the same tick. It takes less than its opening only if no water is left above its sill.
 - In a tick, each gate moves toward its handle by its speed, or by what's left of the way. A channel with no gate never narrows or widens.
 - A lamp is lit exactly when the controller's estimate, left to flow with no more rain, is above that village's bank now or within the forecast. Extending an old forecast never changes the answer.
 - A village with a gauge of its own is never flooded with its lamp dark.
@@ -83,7 +84,7 @@ Proved, for every run that doesn't stop with a panic:
 - A copy of the river equals the original. Copying, flowing and forecasting allocate no memory once the exhibit is set up.
 
 Only tested, by examples and against a slow, plain model on generated rivers:
-- How much enters each channel: widths, sills and forks.
+- How a fork divides its water among its branches.
 - The forecast never peeks: cutting off a script's future changes nothing up to then. The controller is only ever passed the layout and the readings.
 - With a gauge on everything, the estimate is exactly the real river.
 - Reading the files, playing the script, and printing the chart, the diaries and the numbers.

@@ -42,9 +42,23 @@ pub spec fn water_routed(river: River, before: Water, after: Water) -> Bool {
     }
 }
 
+// A channel takes no more than its opening, and nothing from below its sill. It takes less than its
+// opening only if no water is left above its sill. Both go by the water that was there as the tick
+// began, less what channels at the same sill or a higher one took.
+pub spec fn intakes_are_right(river: River, before: Water, after: Water) -> Bool {
+  before.fits(river) and after.fits(river) and every id, channel in river.channels {
+    (amount, opening) = (after.just_entered(id), after.inlet(id).opening)
+    left = before.levels[channel.source]
+      - total_from(river, channel.source, channel.sill, entered(river, after))
+    amount <= opening
+      and (amount == 0 or left >= channel.sill)
+      and (amount == opening or left <= channel.sill)
+  }
+}
+
 // What a place has left once it has let its water out, and before any arrives.
 spec fn kept(river: River, before: Water, after: Water, place: Int) -> Int {
-  (before.levels.get(place) else 0) - total_from(river, place, entered(river, after))
+  (before.levels.get(place) else 0) - total_from(river, place, 0, entered(river, after))
 }
 
 // What entered each channel in the tick that led to `after`.
@@ -57,8 +71,9 @@ pub spec fn arrived(river: River, before: Water) -> [Int] {
   range_list(0, river.channels.size).map(id => Int(before.next_to_leave(id)))
 }
 
-pub spec fn total_from(river: River, place: Int, amounts: [Int]) -> Int {
-  total(river, amounts, channel => channel.source == place)
+// Counts the channels that leave a place at this sill or a higher one.
+pub spec fn total_from(river: River, place: Int, sill: Int, amounts: [Int]) -> Int {
+  total(river, amounts, channel => channel.source == place and channel.sill >= sill)
 }
 
 pub spec fn total_to(river: River, outfall: Outfall, amounts: [Int]) -> Int {

@@ -77,7 +77,10 @@ pub spec fn are_outlets_of(outlets: [Outlet], channels: [Channel]) -> Bool {
 
 pub spec fn are_in_order(outlets: [Outlet]) -> Bool {
   every later in 0..outlets.size {
-    every earlier in 0..later { outlets[earlier].source >= outlets[later].source }
+    every earlier in 0..later {
+      (a, b) = (outlets[earlier], outlets[later])
+      a.source > b.source or (a.source == b.source and a.sill >= b.sill)
+    }
   }
 }
 

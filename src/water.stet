@@ -3,7 +3,9 @@
 part proofs/water
 
 import ./laws { has_moved, total_from, total_to }
-import ./river { Channel, ChannelId, Outfall, PlaceId, River, Village }
+import ./river {
+  Channel, ChannelId, Outfall, Outlet, PlaceId, River, Village, are_forked, starts_fork,
+}
 
 pub type Amount = Int where it >= 0
 
@@ -130,6 +132,7 @@ pub fn Water.flow(edit self, river: River) {
   claim laws.gates_moved(river, old self, self)
   claim laws.channels_advanced(river, old self, self)
   claim laws.water_routed(river, old self, self)
+  claim laws.intakes_are_right(river, old self, self)
   claim never allocates
 
   move_gates(edit @lines, river)
@@ -144,19 +147,12 @@ pub fn Water.flow(edit self, river: River) {
       and every id, line in @lines { line.inlet == moved[id].inlet }
     invariant progress.is_at(river, index) and progress.has_lines(old self, @lines, @cells)
     invariant progress.has_levels(river, old self, @levels, @drained)
+    invariant progress.has_sources(river, old self, @levels, index)
+    invariant progress.has_intakes(river, old self, moved, index, room)
+    invariant room == room_from(river.outlets, moved, index)
 
-    opening = @lines[outlet.channel].inlet.opening
     spare = max(@levels[outlet.source] - outlet.sill, 0)
-    var entering = u32(min(spare, Int(opening)))
-    if outlet.fork_size != 1 {
-      for branch in river.outlets[index..index + outlet.fork_size] {
-        room += @lines[branch.channel].inlet.opening
-      }
-
-      entering = share(spare, opening, room)
-      room -= opening
-    }
-
+    entering = intake(river.outlets, index, @lines, proof_only(moved), spare, edit room)
     @levels[outlet.source] -= entering
     arriving = pass(edit @lines, edit @cells, outlet.channel, entering)
     match outlet.outfall {
@@ -194,6 +190,43 @@ inline fn move_gates(edit lines: [Line], river: River) {
 
     lines[id].inlet.move(river.gate(id).speed)
   }
+}
+
+// Returns how much of the spare water enters an outlet. `room` carries the opening that's left in
+// its fork from one outlet to the next.
+inline fn intake(
+  outlets: [Outlet],
+  index: Size,
+  lines: [Line],
+  moved: ProofOnly<List<Line>>,
+  spare: Amount,
+  edit room: Int,
+) -> u32 {
+  proved require index < outlets.size, are_forked(outlets)
+  proved require lines.size == moved.size, every id, line in lines { line.inlet == moved[id].inlet }
+  proved require room == room_from(outlets, moved, index)
+  claim room == room_from(outlets, moved, index + 1)
+  claim result <= spare and result <= opening_of(moved, outlets[index])
+  claim if result < opening_of(moved, outlets[index]) or spare <= old room {
+    spare - result <= room
+  }
+
+  outlet = outlets[index]
+  opening = lines[outlet.channel].inlet.opening
+  if outlet.fork_size == 1 { return u32(min(spare, Int(opening))) }
+  for at, branch in outlets[index..index + outlet.fork_size] {
+    invariant if at == 0 {
+      room == old room
+    } else {
+      room + room_from(outlets, moved, index + at) == opening + room_from(outlets, moved, index + 1)
+    }
+
+    room += lines[branch.channel].inlet.opening
+  }
+
+  entering = share(spare, opening, room)
+  room -= opening
+  entering
 }
 
 // Moves one channel's water on by a tick, and returns what comes out of it.
@@ -235,6 +268,14 @@ fn Inlet.move(edit self, speed: u32) {
 fn share(spare: Amount, opening: u32, room: Int) -> u32 {
   require opening <= room
   claim result <= spare and result <= opening
+  claim if spare >= room {
+    result == opening
+  } else {
+    (result - 1) * room < spare * opening <= result * room
+  }
+
+  // It never leaves more than the rest of the fork can take, unless they'll all be full.
+  claim if spare <= room { spare - result <= room - opening }
 
   // A fork's last branch needs no division, and nor does a fork that's dry or full.
   if opening == room or spare == 0 or spare >= room { return u32(min(spare, Int(opening))) }

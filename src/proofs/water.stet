@@ -50,9 +50,61 @@ spec fn Progress.has_levels(
     and every place, level in levels {
       level
         == before.levels[place]
-          - total_from(river, place, @entered)
+          - total_from(river, place, 0, @entered)
           + total_to(river, :place(place), @arrived)
     }
+}
+
+// How far above its sill the water stands for an outlet, as the law reckons it so far.
+spec fn Progress.spare(self, river: River, before: Water, outlet: Outlet) -> Int {
+  (before.levels.get(outlet.source) else 0)
+    - total_from(river, outlet.source, outlet.sill, @entered)
+    - outlet.sill
+}
+
+// Nothing has yet reached the outlets still to come, or gone out below their sills.
+spec fn Progress.has_sources(
+  self,
+  river: River,
+  before: Water,
+  levels: [Amount],
+  index: Int,
+) -> Bool {
+  every at, outlet in river.outlets {
+    at < index or (levels.get(outlet.source) else 0) - outlet.sill == @spare(river, before, outlet)
+  }
+}
+
+// The outlets that are done keep the law, except that the latest fork has `room` still to fill.
+spec fn Progress.has_intakes(
+  self,
+  river: River,
+  before: Water,
+  lines: [Line],
+  index: Int,
+  room: Int,
+) -> Bool {
+  0 <= index <= river.outlets.size and every at in 0..index {
+    (outlet, latest) = (river.outlets[at], river.outlets[index - 1])
+    (amount, spare) = (@entered.get(outlet.channel) else 0, @spare(river, before, outlet))
+    to_come = if outlet.source == latest.source and outlet.sill == latest.sill { room } else { 0 }
+    amount <= opening_of(lines, outlet)
+      and (amount == 0 or spare >= 0)
+      and (amount == opening_of(lines, outlet) or spare <= to_come)
+  }
+}
+
+spec fn opening_of(lines: [Line], outlet: Outlet) -> Int {
+  lines.get(outlet.channel)?.inlet.opening else 0
+}
+
+// The total opening of the outlets from `index` up to where a fork next starts.
+spec fn room_from(outlets: [Outlet], lines: [Line], index: Int) -> Int {
+  decreases outlets.size - index
+  claim result >= 0
+
+  if starts_fork(outlets, index) { return 0 }
+  opening_of(lines, outlets[index]) + room_from(outlets, lines, index + 1)
 }
 
 // A channel's amount counts at its own two ends, and nowhere else.
@@ -61,10 +113,22 @@ proof fn totals_grow(river: River, amounts: [Int], id: Int, amount: Int) {
 
   spec grown = amounts.with_item_at(id, amount)
   claim every place: PlaceId {
-    total_from(river, place, grown) - total_from(river, place, amounts)
-      == if river.channels[id].source == place { amount } else { 0 }
+    every sill: u32 {
+      total_from(river, place, sill, grown) - total_from(river, place, sill, amounts)
+        == if river.channels[id].source == place and river.channels[id].sill >= sill {
+          amount
+        } else {
+          0
+        }
+    }
   } by {
-    one_more(river, amounts, id, amount, channel => channel.source == place)
+    one_more(
+      river,
+      amounts,
+      id,
+      amount,
+      channel => channel.source == place and channel.sill >= sill,
+    )
   }
 
   claim every outfall: Outfall {
