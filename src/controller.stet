@@ -1,6 +1,6 @@
 // The exhibit's controller. It's given the river's layout and the gauges' readings, and never the
 // script or the real water.
-import ./forecast { Forecast, floods_after }
+import ./forecast { Forecast, after_tick, floods_after }
 import ./gauges { Reading }
 import ./river { River }
 import ./water { Water }
@@ -13,9 +13,12 @@ pub type Controller {
   pub readonly estimate: Water,
   forecast: Forecast,
 }
+  claim @estimate.fits(@river)
   claim @forecast.is_of(@river, @estimate)
 
 pub fn Controller.new(river: River) -> Controller {
+  claim identical(result.river, river) and result.estimate == Water(river)
+
   estimate = Water(river)
   Controller { river, forecast: Forecast(river, estimate), estimate }
 }
@@ -31,13 +34,18 @@ pub fn Controller.is_lit(self, village: Size) -> Bool {
 }
 
 pub fn Controller.tick(edit self, readings: [Reading]) {
-  // The controller believes its level gauges.
+  // The controller believes its gauges.
   claim every reading in readings { is_believed(reading, readings, @estimate) }
+
+  // Otherwise its estimate is the last one, flowed a tick.
+  claim after_tick(old @river, old @estimate) is some(expected)
+    and differs_only_by(readings, expected, @estimate)
   claim identical(@river, old @river)
   claim never allocates
 
   spec before = @estimate
   @estimate.flow(@river)
+  spec flowed = @estimate
 
   // If the gauges show what was expected, the last forecast still stands, and needs one more tick.
   if readings.all(reading => is_expected(reading, @estimate)) {
@@ -45,6 +53,7 @@ pub fn Controller.tick(edit self, readings: [Reading]) {
   } else {
     for index, reading in readings {
       invariant every done in 0..index { is_believed(readings[done], readings, @estimate) }
+      invariant @estimate.fits(@river) and differs_only_by(readings, flowed, @estimate)
 
       correct(edit @estimate, reading)
     }
@@ -53,12 +62,29 @@ pub fn Controller.tick(edit self, readings: [Reading]) {
   }
 }
 
-// Whether the estimate has the level that was read, unless another reading contradicts it.
+// Whether the estimate has what was read, unless another reading contradicts it.
 pub spec fn is_believed(reading: Reading, readings: [Reading], estimate: Water) -> Bool {
-  :level(place, level) = reading else return true
-  estimate.levels.get(place) == level or any other in readings {
-    other is :level(other_place, other_level) and other_place == place and other_level != level
+  match reading {
+    :level(place, level) => estimate.levels.get(place) == level or any other in readings {
+      other is :level(other_place, other_level) and other_place == place and other_level != level
+    }
+    :gate(channel, inlet) => estimate.inlets().get(channel) == inlet or any other in readings {
+      other is :gate(other_channel, other_inlet)
+        and other_channel == channel
+        and other_inlet != inlet
+    }
   }
+}
+
+// Whether everything in the estimate is either as expected or was read from a gauge.
+pub spec fn differs_only_by(readings: [Reading], expected: Water, estimate: Water) -> Bool {
+  estimate.carries_the_same(expected)
+    and every place, level in estimate.levels {
+      expected.levels.get(place) == level or readings.has(:level(place, level))
+    }
+    and every channel, inlet in estimate.inlets() {
+      expected.inlets().get(channel) == inlet or readings.has(:gate(channel, inlet))
+    }
 }
 
 fn is_expected(reading: Reading, estimate: Water) -> Bool {

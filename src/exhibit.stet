@@ -1,6 +1,6 @@
 // The table as it runs: the real water, and the controller that watches it through the gauges.
 import ./controller { Controller }
-import ./forecast
+import ./forecast { after_tick }
 import ./gauges { Reading }
 import ./laws
 import ./river { River }
@@ -20,7 +20,8 @@ pub type Exhibit {
   }
 
 pub fn Exhibit.new(river: River) -> Exhibit {
-  claim result.water.poured == 0
+  claim result.water.poured == 0 and result.water == Water(river)
+  claim identical(result.controller.river, river) and result.controller.estimate == result.water
 
   Exhibit { water: Water(river), controller: Controller(river) }
 }
@@ -31,6 +32,11 @@ pub fn Exhibit.tick(edit self, actions: Actions) {
 
   // What counts as poured in is exactly the visitors' rain.
   claim @water.poured == old @water.poured + actions.rains.sum(rain => rain.amount)
+
+  // The controller's estimate is its last one, flowed a tick, and then set to the real value at
+  // each gauge and nowhere else.
+  claim after_tick(@controller.river, old @controller.estimate) is some(expected)
+    and gauges.is_estimate(@controller.river.gauges, expected, @water, @controller.estimate)
 
   // A village with a gauge of its own is never under water with its lamp dark.
   claim every index, village in @controller.river.villages {

@@ -14,7 +14,7 @@ pub spec fn left_alone(river: River, start: Water, ticks: Int) -> Water? {
   if ticks <= 0 { start } else { after_tick(river, try left_alone(river, start, ticks - 1)) }
 }
 
-fn after_tick(river: River, take water: Water) -> Water? {
+pub fn after_tick(river: River, take water: Water) -> Water? {
   water.flow(river)
   water
 }

@@ -16,8 +16,20 @@ pub fn read_all(gauges: [Gauge], water: Water, edit readings: List<Reading>) {
 pub spec fn is_true_reading(reading: Reading, gauge: Gauge, water: Water) -> Bool {
   match reading {
     :level(place, level) => gauge == :level(place) and water.levels.get(place) == level
-    :gate(channel, inlet) => gauge == :gate(channel) and water.inlet(channel) == inlet
+    :gate(channel, inlet) => gauge == :gate(channel) and water.inlets().get(channel) == inlet
   }
+}
+
+// Whether the estimate has the real level or inlet wherever there's a gauge, and what was expected
+// everywhere else.
+pub spec fn is_estimate(gauges: [Gauge], expected: Water, real: Water, estimate: Water) -> Bool {
+  estimate.carries_the_same(expected)
+    and every place, level in estimate.levels {
+      (if gauges.has(:level(place)) { real } else { expected }).levels.get(place) == level
+    }
+    and every channel, inlet in estimate.inlets() {
+      (if gauges.has(:gate(channel)) { real } else { expected }).inlets().get(channel) == inlet
+    }
 }
 
 fn read(gauge: Gauge, water: Water) -> Reading {

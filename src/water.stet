@@ -45,6 +45,10 @@ spec fn Line.queue(self, cells: [u32]) -> [u32] {
 pub fn Water.new(river: River) -> Water {
   claim result.poured == 0 and result.fits(river)
   claim every id, channel in river.channels { result.in_transit(id).size == channel.delay }
+  claim every id, channel in river.channels {
+    opening = if channel.gate is some(gate) { gate.first_opening } else { channel.width }
+    result.inlet(id) == Inlet { opening, handle: opening }
+  }
 
   var lines = List<Line>(), start: Size = 0
   for id, channel in river.channels {
@@ -99,7 +103,22 @@ pub spec fn Water.just_entered(self, channel: Int) -> u32 { @in_transit(channel)
 
 pub spec fn Water.next_to_leave(self, channel: Int) -> u32 { @in_transit(channel).first() else 0 }
 
-pub fn Water.inlet(self, channel: ChannelId) -> Inlet { @lines[channel].inlet }
+// Whether the two have the same water in their channels and in the sea. That's all that there is
+// besides the levels and the inlets, and no gauge can see it.
+pub spec fn Water.carries_the_same(self, other: Water) -> Bool {
+  @cells == other.cells
+    and @drained == other.drained
+    and @lines.size == other.lines.size
+    and every id, line in @lines { line == Line { ..other.lines[id], inlet: line.inlet } }
+}
+
+pub spec fn Water.inlets(self) -> [Inlet] { @lines.map(line => line.inlet) }
+
+pub fn Water.inlet(self, channel: ChannelId) -> Inlet {
+  claim @inlets().get(channel) == result
+
+  @lines[channel].inlet
+}
 
 pub fn Water.floods(self, village: Village) -> Bool { @levels[village.place] > village.bank }
 
