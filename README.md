@@ -79,6 +79,7 @@ Proved, for every run that doesn't stop with a panic:
 - A channel takes no more than its opening, nothing from below its sill, and nothing that arrived in the same tick. It takes less than its opening only if no water is left above its sill.
 - In a tick, each gate moves toward its handle by its speed, or by what's left of the way. A channel with no gate never narrows or widens.
 - The controller's estimate starts as the real table does. After each tick it's the last estimate, flowed a tick, with the real level, or the real opening and handle, wherever there's a gauge. Nothing else in it changes.
+- The forecast never peeks. Any two visits light the same lamps for as long as their gauges have shown the same, however else they differ.
 - A lamp is lit exactly when the controller's estimate, left to flow with no more rain, is above that village's bank now or within the forecast. Extending an old forecast never changes the answer.
 - A village with a gauge of its own is never flooded with its lamp dark.
 - Each village's diary has every flood and every warning, once and in order. A flood's notice is exactly how long that village's lamp had been lit, without a break, when the real water rose above its bank.
@@ -86,7 +87,7 @@ Proved, for every run that doesn't stop with a panic:
 
 Only tested, by examples and against a slow, plain model on generated rivers:
 - How a fork divides its water among its branches.
-- The forecast never peeks: cutting off a script's future changes nothing up to then. The controller is only ever passed the layout and the readings.
+- Cutting off a script's future changes nothing up to then.
 - With a gauge on everything, the estimate is exactly the real river.
 - Reading the files, playing the script, and printing the chart, the diaries and the numbers.
 

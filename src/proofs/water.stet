@@ -153,3 +153,8 @@ proof fn one_more(river: River, amounts: [Int], id: Int, amount: Int, counts: fn
     at => if counts(river.channels[at]) { amounts.get(at) else 0 } else { 0 },
   )
 }
+
+pub proof fn equal_by_parts(a: Water, b: Water) {
+  require a.levels == b.levels, a.inlets() == b.inlets(), a.carries_the_same(b)
+  claim a == b
+}
