@@ -81,6 +81,8 @@ Proved, for every run that doesn't stop with a panic:
 - The controller's estimate starts as the real table does. After each tick it's the last estimate, flowed a tick, with the real level, or the real opening and handle, wherever there's a gauge. Nothing else in it changes.
 - The forecast never peeks. Any two visits light the same lamps for as long as their gauges have shown the same, however else they differ.
 - A lamp is lit exactly when the controller's estimate, left to flow with no more rain, is above that village's bank now or within the forecast. Extending an old forecast never changes the answer.
+- With a gauge on every tray and gate that visitors use, a lamp is lit exactly when the real river, left alone, would flood its village within the forecast.
+- The real water only flows, and takes the visitors' rain and turns. The controller never disturbs it.
 - A village with a gauge of its own is never flooded with its lamp dark.
 - Each village's diary has every flood and every warning, once and in order. A flood's notice is exactly how long that village's lamp had been lit, without a break, when the real water rose above its bank.
 - A copy of the river equals the original. Copying, flowing and forecasting allocate no memory once the exhibit is set up.
@@ -88,7 +90,6 @@ Proved, for every run that doesn't stop with a panic:
 Only tested, by examples and against a slow, plain model on generated rivers:
 - How a fork divides its water among its branches.
 - Cutting off a script's future changes nothing up to then.
-- With a gauge on everything, the estimate is exactly the real river.
 - Reading the files, playing the script, and printing the chart, the diaries and the numbers.
 
 Indexes and sums that the compiler couldn't prove safe are checked at run time.

@@ -4,7 +4,7 @@ import ./forecast { after_tick }
 import ./gauges { Reading }
 import ./laws
 import ./river { River }
-import ./script { Actions }
+import ./script { Actions, Rain, Turn }
 import ./water { Water }
 
 pub type Exhibit {
@@ -30,12 +30,16 @@ pub fn Exhibit.tick(edit self, actions: Actions) {
   claim identical(@controller.river, old @controller.river)
   claim laws.channels_advanced(@controller.river, old @water, @water)
 
+  // The real water flows once, and then only the visitors change it. The controller never does.
+  claim after_tick(old @controller.river, old @water) is some(flowed)
+    and has_acted(actions, flowed, @water)
+
   // What counts as poured in is exactly the visitors' rain.
   claim @water.poured == old @water.poured + actions.rains.sum(rain => rain.amount)
 
   // The controller's estimate is its last one, flowed a tick, and then set to the real value at
   // each gauge and nowhere else.
-  claim after_tick(@controller.river, old @controller.estimate) is some(expected)
+  claim after_tick(old @controller.river, old @controller.estimate) is some(expected)
     and gauges.is_estimate(@controller.river.gauges, expected, @water, @controller.estimate)
 
   // A village with a gauge of its own is never under water with its lamp dark.
@@ -48,8 +52,7 @@ pub fn Exhibit.tick(edit self, actions: Actions) {
 
   river = @controller.river
   @water.flow(river)
-  for rain in actions.rains { @water.pour(rain.tray, rain.amount) }
-  for turn in actions.turns { @water.turn_handle(turn.channel, turn.handle) }
+  act(edit @water, actions)
 
   gauges.read_all(river.gauges, @water, edit @readings)
   @controller.tick(@readings)
@@ -59,5 +62,59 @@ pub fn Exhibit.tick(edit self, actions: Actions) {
     if river.gauges.has(:level(village.place)) and @water.levels[village.place] > village.bank {
       forecast.floods_after(river, @controller.estimate, village, 0)
     }
+  }
+}
+
+fn act(edit water: Water, actions: Actions) {
+  claim has_acted(actions, old water, water)
+  claim water.poured == old water.poured + actions.rains.sum(rain => rain.amount)
+
+  for index, rain in actions.rains {
+    invariant has_rained(actions.rains[..index], old water, water)
+    invariant water.carries_the_same(old water) and water.inlets() == (old water).inlets()
+
+    water.pour(rain.tray, rain.amount)
+  }
+
+  for index, turn in actions.turns {
+    invariant has_turned(actions.turns[..index], old water, water)
+      and water.carries_the_same(old water)
+
+    water.turn_handle(turn.channel, turn.handle)
+  }
+}
+
+pub spec fn has_acted(actions: Actions, before: Water, after: Water) -> Bool {
+  after.carries_the_same(before)
+    and has_rained(actions.rains, before, after)
+    and has_turned(actions.turns, before, after)
+}
+
+// Each place gains just the rain that fell on it.
+spec fn has_rained(rains: [Rain], before: Water, after: Water) -> Bool {
+  after.levels.size == before.levels.size and every place, level in after.levels {
+    level
+      == before.levels[place]
+        + rains.sum(rain => if rain.tray == place { Int(rain.amount) } else { 0 })
+  }
+}
+
+// A turn sets a handle, and doesn't move its gate.
+spec fn has_turned(turns: [Turn], before: Water, after: Water) -> Bool {
+  after.inlets().size == before.inlets().size and every channel, inlet in after.inlets() {
+    was = before.inlets()[channel]
+    inlet.opening == was.opening and inlet.handle == handle_after(turns, channel, was.handle)
+  }
+}
+
+// The last turn of a handle wins.
+spec fn handle_after(turns: [Turn], channel: Int, handle: u32) -> u32 {
+  claim result == handle or turns.any(turn => turn.channel == channel)
+
+  last = turns.last() else return handle
+  if last.channel == channel {
+    last.handle
+  } else {
+    handle_after(turns[..turns.size - 1], channel, handle)
   }
 }

@@ -1,7 +1,8 @@
 // Rules about a whole visit. Nothing calls these functions. Each runs the real exhibit, and is
 // proved to return true for every river, every state of it, and whatever visitors do. A visit is
 // what they do in each tick.
-import ./exhibit { Exhibit }
+import ./exhibit { Exhibit, has_acted }
+import ./forecast { after_tick, floods_after, left_alone }
 import ./gauges { Reading }
 import ./river { ChannelId, River }
 import ./script { Actions }
@@ -46,6 +47,51 @@ pub fn never_peeks(river: River, visit: [Actions], other_visit: [Actions]) -> Bo
   }
 
   true
+}
+
+// If there's a gauge on every tray and gate that visitors use, no flood is missed and no alarm is
+// false. A lamp is lit exactly when the real river, left alone, would flood its village in range.
+pub fn foresees_floods(river: River, visit: [Actions], village: Size) -> Bool {
+  require village < river.villages.size
+  require visit.all(actions => is_gauged(river, actions))
+  claim result
+
+  var exhibit = Exhibit(river)
+  for actions in visit {
+    invariant identical(exhibit.controller.river, river)
+    invariant exhibit.controller.estimate == exhibit.water
+
+    spec before = exhibit.water
+    exhibit.tick(actions)
+    spec flowed = after_tick(river, before) else before
+    prove has_acted(actions, flowed, exhibit.water)
+    prove every place, level in exhibit.water.levels {
+      river.gauges.has(:level(place)) or flowed.levels[place] == level
+    }
+
+    proof water.equal_by_parts(exhibit.controller.estimate, exhibit.water)
+  }
+
+  var future = copy exhibit.water, will_flood = future.floods(river.villages[village])
+  for ticks in 0..Int(river.horizon) {
+    invariant left_alone(river, exhibit.water, ticks) == future
+    invariant will_flood == any past in 0..=ticks {
+      floods_after(river, exhibit.water, river.villages[village], past)
+    }
+
+    future.flow(river)
+    prove left_alone(river, exhibit.water, ticks + 1) == future
+    if future.floods(river.villages[village]) { will_flood = true }
+    prove floods_after(river, exhibit.water, river.villages[village], ticks + 1)
+      == future.floods(river.villages[village])
+  }
+
+  exhibit.controller.is_lit(village) == will_flood
+}
+
+fn is_gauged(river: River, actions: Actions) -> Bool {
+  actions.rains.all(rain => river.gauges.has(:level(rain.tray)))
+    and actions.turns.all(turn => river.gauges.has(:gate(turn.channel)))
 }
 
 fn readings(exhibit: Exhibit) -> List<Reading> {
