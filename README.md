@@ -78,6 +78,7 @@ Proved, for every run that doesn't stop with a panic:
 - What enters a channel comes from its source, and what leaves it goes to its outfall. Apart from rain, nothing else changes a level or reaches the sea.
 - A channel takes no more than its opening, nothing from below its sill, and nothing that arrived in the same tick. It takes less than its opening only if no water is left above its sill.
 - In a tick, each gate moves toward its handle by its speed, or by what's left of the way. A channel with no gate never narrows or widens.
+- Each step through a script gives just the rain and the turns that it has for that tick, so none comes early or late.
 - The controller's estimate starts as the real table does. After each tick it's the last estimate, flowed a tick, with the real level, or the real opening and handle, wherever there's a gauge. Nothing else in it changes.
 - The forecast never peeks. Any two visits light the same lamps for as long as their gauges have shown the same, however else they differ.
 - A lamp is lit exactly when the controller's estimate, left to flow with no more rain, is above that village's bank now or within the forecast. Extending an old forecast never changes the answer.

@@ -1,6 +1,8 @@
 // Reads a visitor's script, and plays it one tick at a time. README.md gives the format.
 //
 // The events are private to this module, so no other code can see one before its tick.
+part proofs/script
+
 import ./river { ChannelId, PlaceId, Positive, River, find_gate, find_place }
 import ./words { Mistake, Statement }
 
@@ -10,38 +12,99 @@ pub data Turn { channel: ChannelId, handle: u32 }
 // What visitors do in one tick.
 pub data Actions { rains: List<Rain> = [], turns: List<Turn> = [] }
 
-data Shower { rain: Rain, ticks_left: u32 }
-type Change = shower(Shower) | turn(Turn)
+type Change = shower(rain: Rain, ticks: Positive) | turn(Turn)
 data Event { tick: Positive, change: Change }
+data Shower { rain: Rain, ticks_left: u32 }
 
 pub type Script {
   pub readonly ticks: Positive,
   events: List<Event>,  // by tick, and then in the order that they were written
 }
+  claim every later in 0..@events.size {
+    every earlier in 0..later { @events[earlier].tick <= @events[later].tick }
+  }
+
+// The showers that are under way in a tick, each with the ticks that it has left.
+spec fn showers_at(events: [Event], tick: Int) -> [Shower] {
+  event = events.last() else return []
+  earlier = showers_at(events[..events.size - 1], tick)
+  :shower(rain, ticks) = event.change else return earlier
+  end = event.tick + ticks
+  if event.tick <= tick < end {
+    earlier + [Shower { rain, ticks_left: u32(end - tick) }]
+  } else {
+    earlier
+  }
+}
+
+spec fn turns_at(events: [Event], tick: Int) -> [Turn] {
+  event = events.last() else return []
+  earlier = turns_at(events[..events.size - 1], tick)
+  if event.tick == tick and event.change is :turn(turn) { earlier + [turn] } else { earlier }
+}
 
 // Calls `on_tick` for each tick of the run. The first is tick 1.
 pub fn Script.play<E>(self, on_tick: fn(Size, Actions) fails E) {
-  var actions = Actions {}, showers = List<Shower>(), next = 0
+  var playhead = Playhead(self)
   for tick in 1..=Int(@ticks) {
-    actions.rains.clear()
-    actions.turns.clear()
-    while @events.get(next) is some(event) and event.tick == tick {
-      match event.change {
-        :shower(shower) => showers.push(shower)
-        :turn(turn) => actions.turns.push(turn)
-      }
-
-      next += 1
-    }
-
-    for edit shower in showers {
-      actions.rains.push(shower.rain)
-      shower.ticks_left -= 1
-    }
-
-    showers.retain(shower => shower.ticks_left > 0)
-    on_tick(tick, actions)
+    playhead.advance()
+    on_tick(tick, playhead.actions)
   }
+}
+
+// How far a script has been played, and what visitors did in the latest tick.
+type Playhead {
+  script: read Script,
+  tick: Size = 0,
+  next: Size = 0,  // the first event that's still to come
+  showers: List<Shower> = [],
+  actions: Actions = Actions {},
+}
+  claim @next <= @script.events.size
+  claim every index, event in @script.events { (index < @next) == (event.tick <= @tick) }
+  claim @showers == showers_at(@script.events[..@next], @tick + 1)
+
+fn Playhead.new(script: Script) -> Playhead { Playhead { script } }
+
+fn Playhead.advance(edit self) {
+  claim @tick == old @tick + 1 and identical(@script, old @script)
+
+  // A tick gets just the rain and the turns that the script has for it.
+  claim @actions.rains == showers_at(@script.events, @tick).map(shower => shower.rain)
+  claim @actions.turns == turns_at(@script.events, @tick)
+
+  @tick += 1
+  @actions.rains.clear()
+  @actions.turns.clear()
+  events = @script.events
+  proof no_turns_left(events[..@next], @tick)
+  while events.get(@next) is some(event) and event.tick == @tick {
+    invariant @next <= events.size
+    invariant every index, other in events {
+      if index < @next { other.tick <= @tick } else { other.tick >= @tick }
+    }
+
+    invariant @showers == showers_at(events[..@next], @tick)
+    invariant @actions.turns == turns_at(events[..@next], @tick)
+
+    match event.change {
+      :shower(rain, ticks) => @showers.push(Shower { rain, ticks_left: ticks })
+      :turn(turn) => @actions.turns.push(turn)
+    }
+
+    @next += 1
+  }
+
+  proof future_is_ignored(events, @next, @tick)
+  proof one_tick_on(events[..@next], @tick)
+  spec falling = @showers
+  for index, edit shower in @showers {
+    @actions.rains.push(shower.rain)
+    shower.ticks_left -= 1
+  }
+
+  prove @showers == falling.map(shower => shortened(shower))
+  @showers.retain(shower => shower.ticks_left > 0)
 }
 
 pub fn parse(text: Str, river: River) -> Script {
@@ -75,8 +138,8 @@ fn Script.most_water(self, river: River) -> i128 {
   var total = i128(0)
   for channel in river.channels { total += 2 * i128(channel.width) * @ticks }
   for event in @events {
-    if event.change is :shower(shower) and event.tick <= @ticks {
-      total += i128(shower.rain.amount) * min(shower.ticks_left, @ticks - event.tick + 1)
+    if event.change is :shower(rain, ticks) and event.tick <= @ticks {
+      total += i128(rain.amount) * min(ticks, @ticks - event.tick + 1)
     }
   }
 
@@ -84,24 +147,24 @@ fn Script.most_water(self, river: River) -> i128 {
 }
 
 fn parse_change(edit statement: Statement, river: River) -> Change {
-  if statement.accept("rain") { return :shower(parse_shower(edit statement, river)) }
-  if statement.accept("gate") { return :turn(parse_turn(edit statement, river)) }
+  if statement.accept("rain") { return parse_shower(edit statement, river) }
+  if statement.accept("gate") { return parse_turn(edit statement, river) }
   fail statement.expected("rain or gate")
 }
 
-fn parse_shower(edit statement: Statement, river: River) -> Shower {
+fn parse_shower(edit statement: Statement, river: River) -> Change {
   name = statement.name()
   if find_place(river.places, name) is some(tray) and river.places[tray].kind is :tray {
     rain = Rain { tray, amount: statement.number() }
     ticks = if statement.accept("for") { statement.number(least: 1) } else { 1 }
-    return Shower { rain, ticks_left: ticks }
+    return :shower(rain, ticks)
   }
 
   fail statement.mistake("no tray is named '{name}'")
 }
 
-fn parse_turn(edit statement: Statement, river: River) -> Turn {
+fn parse_turn(edit statement: Statement, river: River) -> Change {
   name = statement.name()
   channel = find_gate(river.channels, name) else fail statement.mistake("no gate is named '{name}'")
-  Turn { channel, handle: statement.number(most: river.channels[channel].width) }
+  :turn(Turn { channel, handle: statement.number(most: river.channels[channel].width) })
 }
