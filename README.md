@@ -86,7 +86,7 @@ Proved, for every run that doesn't stop with a panic:
 - The real water only flows, and takes the visitors' rain and turns. The controller never disturbs it.
 - A village with a gauge of its own is never flooded with its lamp dark.
 - Each village's diary has every flood and every warning, once and in order. A flood's notice is exactly how long that village's lamp had been lit, without a break, when the real water rose above its bank.
-- A copy of the river equals the original. Copying, flowing and forecasting allocate no memory once the exhibit is set up.
+- A copy of the river equals the original, and its work is in proportion to the river's size. A tick makes at most one, and none if the gauges show what was expected. Copying, flowing and forecasting allocate no memory once the exhibit is set up.
 
 Only tested, by examples and against a slow, plain model on generated rivers:
 - How a fork divides its water among its branches.

@@ -41,6 +41,14 @@ pub fn Controller.tick(edit self, readings: [Reading]) {
   claim after_tick(old @river, old @estimate) is some(expected)
     and differs_only_by(readings, expected, @estimate)
   claim identical(@river, old @river)
+
+  // It makes at most one copy, and none unless a gauge surprised it.
+  claim Water.copy_from.calls.size <= 1
+  claim if after_tick(old @river, old @estimate) == @estimate
+      and readings.all(reading => is_expected(reading, @estimate)) {
+    Water.copy_from never called
+  }
+
   claim never allocates
 
   spec before = @estimate
