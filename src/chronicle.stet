@@ -15,6 +15,7 @@ pub fn Chronicle.new(river: River) -> Chronicle {
 
 pub fn Chronicle.tick(edit self, actions: Actions) {
   claim Exhibit.tick.calls.size == 1
+  claim before Exhibit.tick(_, given) { given == actions }
 
   // Each diary is told of its own village's lamp, and of the real water there.
   claim @diaries.size == old @diaries.size

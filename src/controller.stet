@@ -2,7 +2,7 @@
 // script or the real water.
 import ./forecast { Forecast, after_tick, floods_after }
 import ./gauges { Reading }
-import ./river { River }
+import ./river { Gauge, River }
 import ./water { Water }
 
 pub type Controller {
@@ -44,8 +44,8 @@ pub fn Controller.tick(edit self, readings: [Reading]) {
 
   // It makes at most one copy, and none unless a gauge surprised it.
   claim Water.copy_from.calls.size <= 1
-  claim if after_tick(old @river, old @estimate) == @estimate
-      and readings.all(reading => is_expected(reading, @estimate)) {
+  claim if after_tick(old @river, old @estimate) is some(expected)
+      and every reading in readings { agrees(reading, expected) } {
     Water.copy_from never called
   }
 
@@ -70,17 +70,23 @@ pub fn Controller.tick(edit self, readings: [Reading]) {
   }
 }
 
+pub spec fn agrees(reading: Reading, water: Water) -> Bool {
+  match reading {
+    :level(place, level) => water.levels.get(place) == level
+    :gate(channel, inlet) => water.inlets().get(channel) == inlet
+  }
+}
+
 // Whether the estimate has what was read, unless another reading contradicts it.
 pub spec fn is_believed(reading: Reading, readings: [Reading], estimate: Water) -> Bool {
+  agrees(reading, estimate)
+    or any other in readings { other != reading and gauge_of(other) == gauge_of(reading) }
+}
+
+spec fn gauge_of(reading: Reading) -> Gauge {
   match reading {
-    :level(place, level) => estimate.levels.get(place) == level or any other in readings {
-      other is :level(other_place, other_level) and other_place == place and other_level != level
-    }
-    :gate(channel, inlet) => estimate.inlets().get(channel) == inlet or any other in readings {
-      other is :gate(other_channel, other_inlet)
-        and other_channel == channel
-        and other_inlet != inlet
-    }
+    :level(place, _) => :level(place)
+    :gate(channel, _) => :gate(channel)
   }
 }
 

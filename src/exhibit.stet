@@ -30,6 +30,12 @@ pub fn Exhibit.tick(edit self, actions: Actions) {
   claim identical(@controller.river, old @controller.river)
   claim laws.channels_advanced(@controller.river, old @water, @water)
 
+  // Whatever visitors do with the handles, no gate moves faster than its speed.
+  claim every id, channel in @controller.river.channels {
+    (Int(@water.inlet(id).opening) - (old @water).inlet(id).opening).abs()
+      <= (channel.gate?.speed else 0)
+  }
+
   // The real water flows once, and then only the visitors change it. The controller never does.
   claim after_tick(old @controller.river, old @water) is some(flowed)
     and has_acted(actions, flowed, @water)
