@@ -86,3 +86,31 @@ test "damaged files are refused or run, and never panic" (position: u16, new_byt
   expect rows == 1 + visit.ticks
   expect report.run(river, visit).ends_with("drained away\n")
 }
+
+// The proofs say nothing of a run that panics, and the plain model only has small numbers.
+test "the smallest and largest numbers run to the end, with the water accounted for" {
+  most = Int(u32.max_value())
+  (width, sill, speed) = (each(1, most), each(0, most), each(1, most))
+  (bank, rain, gauge) = (each(0, most), each(1, most), each("Hills", "Town"))
+  river = river_file.parse("""
+    tray Hills
+    village Town bank {bank}
+    channel Hills to Town delay 1 width {most}
+    channel Hills to Town delay 2 width {width} sill {sill} gate Sluice speed {speed}
+    channel Town to sea delay 1 width {width}
+    gauge {gauge}
+    gauge Sluice
+    forecast 4
+    """)
+
+  showers = "at 1 rain Hills {rain} for 3\nat 2 rain Hills {rain} for {most}"
+  visit = script.parse("run 8\n{showers}\nat 1 gate Sluice {width}\nat 5 gate Sluice 0", river)
+  var last_row = ""
+  logbook.run(river, visit, row => { last_row = row.utf8_lossy() })
+  numbers = last_row.trim().split(',').map(cell => cell.to_int() else panic("a cell is a number"))
+  [tick, .., poured, stored, traveling, drained] = numbers else panic("a row ends with the totals")
+  expect tick == 8 and poured == 10 * rain and poured == stored + traveling + drained
+  expect report.run(river, visit).ends_with(
+    "{poured} poured in = {stored} stored + {traveling} traveling + {drained} drained away\n"
+  )
+}

@@ -34,3 +34,12 @@ expect_text err 'no such file or folder'
 
 expect_exit 0 "$PROGRAM" --help
 expect_text out usage
+
+expect_exit 2 "$PROGRAM" river script --chart
+expect_text err '--chart'
+
+# A full disk mustn't pass for a finished run.
+if [ -w /dev/full ]; then
+  expect_exit 3 sh -c '"$PROGRAM" river script --csv > /dev/full'
+  expect_text err 'the output is incomplete'
+fi
