@@ -1,12 +1,14 @@
 // Rules about a whole visit. Nothing calls these functions. Each runs the real exhibit, and is
 // proved to return true for every river, every state of it, and whatever visitors do. A visit is
 // what they do in each tick.
+part proofs/promises
+
 import ./exhibit { Exhibit, has_acted }
 import ./forecast { after_tick, floods_after, left_alone }
-import ./gauges { Reading }
-import ./river { ChannelId, River }
+import ./gauges { Reading, is_estimate, is_true_reading }
+import ./river { ChannelId, Gauge, River }
 import ./script { Actions }
-import ./water
+import ./water { Water }
 
 // The water that has just entered a channel is the batch that leaves it exactly `delay` ticks
 // later.
@@ -36,11 +38,18 @@ pub fn never_peeks(river: River, visit: [Actions], other_visit: [Actions]) -> Bo
     invariant identical(one.controller.river, river) and identical(other.controller.river, river)
     invariant one.controller.estimate == other.controller.estimate
 
+    spec before = one.controller.estimate
     one.tick(visit[tick])
     other.tick(other_visit[tick])
-    if readings(one) != readings(other) { return true }
+    shown = readings(one)
+    if shown != readings(other) { return true }
 
-    proof water.equal_by_parts(one.controller.estimate, other.controller.estimate)
+    // Both estimates are made from the same one, and the same readings.
+    spec expected = after_tick(river, before) else before
+    proof same_at_gauges(river.gauges, shown, one.water, other.water)
+    proof same_estimate(
+      river, expected, one.water, other.water, one.controller.estimate, other.controller.estimate,
+    )
     for village in 0..river.villages.size {
       if one.controller.is_lit(village) != other.controller.is_lit(village) { return false }
     }
@@ -95,6 +104,8 @@ fn is_gauged(river: River, actions: Actions) -> Bool {
 }
 
 fn readings(exhibit: Exhibit) -> List<Reading> {
+  claim are_readings(result, exhibit.controller.river.gauges, exhibit.water)
+
   var shown = List<Reading>()
   gauges.read_all(exhibit.controller.river.gauges, exhibit.water, edit shown)
   shown
