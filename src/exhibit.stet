@@ -77,7 +77,6 @@ fn act(edit water: Water, actions: Actions) {
 
   for index, rain in actions.rains {
     invariant has_rained(actions.rains[..index], old water, water)
-    invariant water.carries_the_same(old water) and water.inlets() == (old water).inlets()
 
     water.pour(rain.tray, rain.amount)
   }

@@ -68,7 +68,6 @@ pub fn Forecast.restart(edit self, river: River, start: Water) {
     invariant left_alone(river, start, ticks - 1) == @ahead
 
     if ticks > 0 { @ahead.flow(river) }
-    prove left_alone(river, start, ticks) == @ahead
     for index, village in river.villages {
       invariant every other, left in @danger_left {
         is_danger_left(river, start, river.villages[other], ticks + Int(other < index), left)

@@ -19,7 +19,6 @@ pub fn takes_its_delay(edit exhibit: Exhibit, id: ChannelId, visit: [Actions]) -
 
   spec entered = exhibit.water.just_entered(id)
   for ticks, actions in visit {
-    invariant identical(exhibit.controller.river, old exhibit.controller.river)
     invariant exhibit.water.in_transit(id).get(visit.size - ticks) == entered
 
     exhibit.tick(actions)
@@ -35,7 +34,6 @@ pub fn never_peeks(river: River, visit: [Actions], other_visit: [Actions]) -> Bo
 
   var one = Exhibit(river), other = Exhibit(river)
   for tick in 0..min(visit.size, other_visit.size) {
-    invariant identical(one.controller.river, river) and identical(other.controller.river, river)
     invariant one.controller.estimate == other.controller.estimate
 
     spec before = one.controller.estimate
@@ -67,7 +65,6 @@ pub fn foresees_floods(river: River, visit: [Actions], village: Size) -> Bool {
 
   var exhibit = Exhibit(river)
   for actions in visit {
-    invariant identical(exhibit.controller.river, river)
     invariant exhibit.controller.estimate == exhibit.water
 
     spec before = exhibit.water
@@ -91,8 +88,6 @@ pub fn foresees_floods(river: River, visit: [Actions], village: Size) -> Bool {
     future.flow(river)
     prove left_alone(river, exhibit.water, ticks + 1) == future
     if future.floods(river.villages[village]) { will_flood = true }
-    prove floods_after(river, exhibit.water, river.villages[village], ticks + 1)
-      == future.floods(river.villages[village])
   }
 
   exhibit.controller.is_lit(village) == will_flood

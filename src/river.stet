@@ -158,16 +158,8 @@ fn arrange_outlets(channels: [Channel]) -> List<Outlet> {
     Outlet { channel: id, source, outfall, sill, fork_size: 0 }
   })
 
-  spec listed = outlets
-  prove every id in 0..channels.size { listed[id].channel == id }
-  prove are_outlets_of(listed, channels)
   outlets.sort_by(outlet => (-outlet.source, -Int(outlet.sill)))
-  proof permutation_distinct(outlets, listed, outlet => outlet.channel)
-  prove are_outlets_of(outlets, channels)
-  prove are_in_order(outlets)
-  spec sorted = outlets
   count_forks(edit outlets)
-  prove every index, outlet in sorted { outlets[index].channel == outlet.channel }
   outlets
 }
 
@@ -181,10 +173,6 @@ fn count_forks(edit outlets: [Outlet]) {
   var end = outlets.size
   for index in reverse 0..outlets.size {
     invariant index <= end <= outlets.size and starts_fork(old outlets, end)
-    invariant every at, outlet in outlets {
-      outlet == Outlet { ..(old outlets)[at], fork_size: outlet.fork_size }
-    }
-
     invariant every at in index..end { not starts_fork(old outlets, at) }
     invariant every at in index..outlets.size {
       if starts_fork(old outlets, at) {
@@ -201,6 +189,4 @@ fn count_forks(edit outlets: [Outlet]) {
     outlets[index].fork_size = if is_first { end - index } else { 0 }
     if is_first { end = index }
   }
-
-  prove every at in 0..=outlets.size { starts_fork(outlets, at) == starts_fork(old outlets, at) }
 }

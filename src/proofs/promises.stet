@@ -32,9 +32,4 @@ proof fn same_estimate(
   require is_estimate(river.gauges, expected, real_a, a),
     is_estimate(river.gauges, expected, real_b, b)
   claim a == b
-
-  prove every place, level in a.levels { b.levels[place] == level }
-  prove every channel, inlet in a.inlets() { b.inlets()[channel] == inlet }
-
-  water.equal_by_parts(a, b)
 }
