@@ -72,25 +72,34 @@ In each tick the gates move, places let water into their channels, water arrives
 The controller keeps its own estimate of the river, and corrects it wherever it has a gauge. Its forecast is a copy of that estimate, run ahead with no more rain. All the delay lines are rings in one flat list, and the layout is shared, so a copy is three block moves: about 600 bytes for the example. When the gauges show just what was expected, nothing is copied, and the last forecast is extended by one tick. A million ticks of the example take under half a second with occasional storms, and about 2 seconds in constant rain.
 
 ## What's proved and what's tested
-Proved, for every run that doesn't stop with a panic:
+The proofs hold for every river, and for every run that doesn't stop with a panic. They begin once the two files have been read, and end before anything is printed.
+
+**The water** (src/laws.stet says what a tick does):
 - After every tick, all the rain poured in is stored, traveling or drained away, to the last unit.
 - Water takes exactly a channel's delay to pass along it, whatever visitors do meanwhile.
-- What enters a channel comes from its source, and what leaves it goes to its outfall. Apart from rain, nothing else changes a level or reaches the sea.
-- A channel takes no more than its opening, nothing from below its sill, and nothing that arrived in the same tick. It takes less than its opening only if no water is left above its sill.
-- In a tick, each gate moves toward its handle by its speed, or by what's left of the way. A channel with no gate never narrows or widens.
-- Each step through a script gives just the rain and the turns that it has for that tick, so none comes early or late.
-- The controller's estimate starts as the real table does. After each tick it's the last estimate, flowed a tick, with the real level, or the real opening and handle, wherever there's a gauge. Nothing else in it changes.
+- What enters a channel comes from its source, and what leaves it goes to its outfall. Rain lands on the tray that it's poured on. Nothing else changes a real level or reaches the sea, so the controller never disturbs the real river.
+- A channel takes no more than its opening, nothing from below its sill, and nothing that arrived in the same tick. It takes less than its opening only if no water is left above its sill. That settles how much a fork takes in all. How its branches divide that is only tested.
+- In a tick, each gate moves toward its handle by its speed, or by what's left of the way. Turning a handle doesn't move the gate.
+
+**The lamps** (src/promises.stet has the rules about a whole visit):
 - The forecast never peeks. Any two visits light the same lamps for as long as their gauges have shown the same, however else they differ.
-- A lamp is lit exactly when the controller's estimate, left to flow with no more rain, is above that village's bank now or within the forecast. Extending an old forecast never changes the answer.
-- With a gauge on every tray and gate that visitors use, a lamp is lit exactly when the real river, left alone, would flood its village within the forecast.
-- The real water only flows, and takes the visitors' rain and turns. The controller never disturbs it.
+- The controller's estimate starts as the real table does. After each tick it's the last estimate, flowed a tick, with the real level, or the real opening and handle, wherever there's a gauge. Nothing else in it changes.
+- A lamp is lit exactly when that estimate, left to flow with no more rain, is above that village's bank now or within the forecast. Extending an old forecast never changes the answer.
+- If there's a gauge on every tray and gate that visitors use, a lamp is lit exactly when the real river, left alone, would be above that village's bank now or within the forecast.
 - A village with a gauge of its own is never flooded with its lamp dark.
-- Each village's diary has every flood and every warning, once and in order. A flood's notice is exactly how long that village's lamp had been lit, without a break, when the real water rose above its bank.
+
+**The notice:**
+- Each village's diary has every flood and every warning, once and in order. A warning counts as having come true exactly when there was a flood while it was lit.
+- A flood's notice is exactly how long that village's lamp had been lit, without a break, when the real water rose above its bank. Putting the diary into words is only tested.
+
+**The script, and copies:**
+- Each step through a script gives just the rain and the turns that it has for that tick, so none comes early or late. The loops that hand each step to the exhibit are only tested.
 - A copy of the river equals the original, and its work is in proportion to the river's size. A tick makes at most one, and none if the gauges show what was expected. Copying, flowing and forecasting allocate no memory once the exhibit is set up.
 
-Only tested, by examples and against a slow, plain model on generated rivers:
-- How a fork divides its water among its branches.
-- Cutting off a script's future changes nothing up to then.
-- Reading the files, playing the script, and printing the chart, the diaries and the numbers.
+**Only tested:**
+- Every number in the CSV, and the report's lamps, peaks, notices and totals, against a slow, plain model on generated rivers and scripts. That covers the parts named above.
+- Reading the files, which is also what keeps a gate's handle within its channel's width.
+- The chart's bars and layout, the messages and the exit codes, by examples.
+- That a run doesn't panic, on damaged files and with the smallest and largest amounts.
 
 Indexes and sums that the compiler couldn't prove safe are checked at run time.
