@@ -94,7 +94,7 @@ The proofs hold for every river, and for every run that doesn't stop with a pani
 
 **The script, and copies:**
 - Each step through a script gives just the rain and the turns that it has for that tick, so none comes early or late. The loops that hand each step to the exhibit are only tested.
-- A copy of the river equals the original, and its work is in proportion to the river's size. A tick makes at most one, and none if the gauges show what was expected. Copying, flowing and forecasting allocate no memory once the exhibit is set up.
+- A copy of the river equals the original. A tick makes at most one, and none if the gauges show what was expected. Copying, flowing and forecasting allocate no memory once the exhibit is set up. How long they take was only measured.
 
 **Only tested:**
 - Every number in the CSV, and the report's lamps, peaks, notices and totals, against a slow, plain model on generated rivers and scripts. That covers the parts named above.

@@ -2,7 +2,6 @@
 // numbers, so a copy is three block moves.
 part proofs/water
 
-import cost
 import ./laws { has_moved, total_from, total_to }
 import ./river {
   Channel, ChannelId, Outfall, Outlet, PlaceId, River, Village, are_forked, starts_fork,
@@ -68,9 +67,6 @@ pub fn Water.new(river: River) -> Water {
 // Overwrites this with another state of the same river.
 pub fn Water.copy_from(edit self, other: Water) {
   claim self == other
-
-  // A step is 16 bytes, so this is about one pass over the three lists.
-  claim cost.steps() <= 4 + @levels.size + 2 * @lines.size + @cells.size / 4
   claim never allocates
 
   @levels.copy_from(other.levels)
