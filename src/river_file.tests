@@ -52,6 +52,30 @@ test "Bangla names may have joiners" {
   expect complaint("pond ক্\u{200c}ষ") == "accepted"
 }
 
+// Keyboards differ in how they type some letters: as one character, or as two that look the same.
+const twice_typed: List<(Text, Text)> = [
+  ("মেঘাল\u{09df}", "মেঘাল\u{09af}\u{09bc}"),
+  ("পাহা\u{09dc}", "পাহা\u{09a1}\u{09bc}"),
+  ("ভ\u{09cb}লা", "ভ\u{09c7}\u{09be}লা"),
+  ("Barrag\u{e9}", "Barrage\u{301}"),
+]
+
+test "a name is the same whichever way its letters were typed" {
+  (one, two) = each(twice_typed)
+  (given, used) = each((one, two), (two, one))
+  river = parse("""
+    tray {given}
+    pond {given}2
+    channel {used} to {used}2 delay 1 width 1 gate {given}3
+    gauge {used}
+    gauge {used}3
+    forecast 1
+    """)
+
+  expect river.gauges == [:level(0), :gate(0)] and river.channels[0].outfall == :place(1)
+  expect parse("pond {given}\npond {used}\nforecast 1") fails Mistake { line_number: some(2), .. }
+}
+
 test "mistakes in numbers" {
   word = each("0", "-1", "1.5", "4294967296", "99999999999999999999", "soon")
   message = "expected a whole number from 1 to 4294967295, but found '{word}'"

@@ -34,6 +34,15 @@ test "turns in one tick keep their order" {
   expect ticks.map(actions => actions.turns.map(turn => turn.handle)) == [[3], [5, 0], []]
 }
 
+test "a visitor's keyboard may type a name differently from the staff's" {
+  (staff, visitor) = each(("\u{09df}", "\u{09af}\u{09bc}"), ("\u{09af}\u{09bc}", "\u{09df}"))
+  channel = "channel মেঘাল{staff} to sea delay 1 width 5 gate ন{staff}া"
+  river = river_file.parse("tray মেঘাল{staff}\n{channel}\nforecast 5")
+  visit = parse("run 1\nat 1 rain মেঘাল{visitor} 7\nat 1 gate ন{visitor}া 5", river)
+  expect visit.events.map(event => event.change)
+    == [:shower(Rain { tray: 0, amount: 7 }, 1), :turn(Turn { channel: 0, handle: 5 })]
+}
+
 test "mistakes in a script" {
   expect complaint("") == "the script needs a line such as 'run 60'"
   expect complaint("run 1\nrun 2") == "there's already a 'run' line"
