@@ -1,5 +1,6 @@
 // Reads the form that river files and scripts share: a statement on each line, made of words, with
 // comments after a #.
+import unicode
 
 // A mistake in the file as a whole has no line number.
 pub data Mistake { line_number: Size?, message: Text }
@@ -38,10 +39,11 @@ pub fn Statement.keyword(edit self, keyword: Str) {
   if not @accept(keyword) { fail @expected("'{keyword}'") }
 }
 
+// Keyboards differ in how they type letters such as য়, so a name is put in Unicode's normal form.
 pub fn Statement.name(edit self) -> Text {
   word = @words.get(@position) else fail @expected("a name")
   @position += 1
-  word
+  unicode.nfc(word)
 }
 
 pub fn Statement.number(edit self, least: u32 = 0, most: u32 = u32.max_value()) -> u32 {
