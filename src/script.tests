@@ -25,6 +25,11 @@ test "showers add up, and may be listed in any order" {
   expect rainfall("at 3 rain Hills 10\nrun 5\nat 2 rain Hills 1 for 3") == [0, 1, 11, 1, 0]
 }
 
+test "a comment ends with its line, whatever ends the line" {
+  line_end = each("\n", "\r\n", "\r", "\u{2028}")
+  expect rainfall("run 2  # a short visit{line_end}at 1 rain Hills 5{line_end}") == [5, 0]
+}
+
 test "nothing happens after the run ends" {
   expect rainfall("run 2\nat 2 rain Hills 4 for 4294967295\nat 4294967295 rain Hills 9") == [0, 4]
 }
