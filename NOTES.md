@@ -20,6 +20,7 @@
 - A script's lines may be in any order. Showers that overlap add up, the last of a gate's settings in one tick wins, and anything after the run's end doesn't happen.
 - The controller knows how each gate starts, and assumes that one with no gauge stays that way.
 - If a lamp stays lit from one flood to the next, the second flood's notice also counts from when it came on.
+- A line may end with LF, CR LF, CR or any of Unicode's other line breaks.
 - A name is the same however its letters were typed, and is printed in Unicode's normal form (NFC). Capitals and joiners still count. Places and gates can't share one, and `sea` is reserved.
 - A run is refused if its rain, plus twice what its channels could carry, wouldn't fit in 63 bits.
 - Nothing else limits a river's size. Each tick of delay takes 12 bytes, so delays in the billions can run out of memory.

@@ -10,12 +10,21 @@ pub type Statement { line_number: Size, words: List<Str>, position: Size = 0 }
 
 pub fn statements(text: Str) -> List<Statement> {
   var found = List<Statement>()
-  for index, line in text.trim_prefix("\u{feff}").lines() {
+  for index, line in lines(text) {
     words = line.cut('#').0.words().list()
     if not words.is_empty() { found.push(Statement { line_number: index + 1, words }) }
   }
 
   found
+}
+
+// Splits at all that an editor may show as the end of a line, so that no comment runs past one.
+fn lines(text: Str) -> List<Str> {
+  text.lines().flat_map(line => unicode.split_where(line, char => is_line_end(char)))
+}
+
+fn is_line_end(char: Char) -> Bool {
+  char is '\r' | '\u{b}' | '\u{c}' | '\u{85}' | '\u{2028}' | '\u{2029}'
 }
 
 pub fn Statement.mistake(self, message: Str) -> Mistake {
