@@ -37,3 +37,9 @@ awk 'BEGIN { print "run 200000"; for (i = 1; i <= 200000; i++) print "at", i, "r
 [ "$(grep -c 'flooded from' out)" = 24995 ]
 "$PROGRAM" river script --csv > out
 expect_balanced 200000 700000
+
+# A slow channel, whose water is traveling for a million ticks.
+printf 'tray Hills\nchannel Hills to sea delay 1000000 width 9\nforecast 5\n' > river
+printf 'run 1000002\nat 1 rain Hills 9\n' > script
+timeout 30 "$PROGRAM" river script --csv > out || { echo "a slow channel's CSV didn't finish"; exit 1; }
+[ "$(tail -n 2 out | tr '\n' ' ')" = '1000001,0,9,0,9,0 1000002,0,9,0,0,9 ' ]
