@@ -82,10 +82,11 @@ pub fn Water.stored(self) -> Int {
   @levels.sum(level => Int(level))
 }
 
+// There's a cell for every tick of delay, so adding them up for each row of a CSV would be slow.
 pub fn Water.traveling(self) -> Int {
   claim result == @cells.sum()
 
-  @cells.sum(cell => Int(cell))
+  @poured - @stored() - @drained
 }
 
 // Whether this has a level for each of the river's places, and a line for each of its channels.
