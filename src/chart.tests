@@ -12,3 +12,8 @@ test "the ruler's labels end above their ticks" {
   expect Chart(river, 25).ruler() == "1       10        20"
   expect Chart(river, 61).ruler() == "1       20        40        60"
 }
+
+test "a label of nine digits doesn't run into the first tick's" {
+  river = river_file.parse("pond A\nforecast 0")
+  expect Chart(river, 600_000_000).ruler().starts_with("1 ")
+}
