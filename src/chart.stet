@@ -124,12 +124,15 @@ fn bar_height(value: Int, top: Int) -> Int {
   value.mul_div(full_bar - 1, top, :ceiling) else panic("the value is at most the top")
 }
 
-// Each label ends above the column whose last tick it names.
+// Each label ends above the column whose last tick it names. One that would touch the label before
+// it is left out.
 fn Chart.ruler(self) -> Text {
   var ruler = "1"
   step = columns_per_label * @ticks_per_column
   for tick in step..=@ticks by step {
-    ruler.add("{tick}".pad_start(tick / @ticks_per_column - ruler.size))
+    label = "{tick}"
+    room = tick / @ticks_per_column - ruler.size
+    if label.size < room { ruler.add(label.pad_start(room)) }
   }
 
   ruler
