@@ -10,7 +10,7 @@ import ./water { Water }
 pub type Exhibit {
   pub readonly water: Water,
   pub readonly controller: Controller,
-  readings: List<Reading> = [],  // kept only to reuse its memory
+  readings: List<Reading>,  // kept only to reuse its memory
 }
   claim @water.fits(@controller.river)
 
@@ -23,7 +23,8 @@ pub fn Exhibit.new(river: River) -> Exhibit {
   claim result.water.poured == 0 and result.water == Water(river)
   claim identical(result.controller.river, river) and result.controller.estimate == result.water
 
-  Exhibit { water: Water(river), controller: Controller(river) }
+  readings = gauges.blank_readings(river.gauges)
+  Exhibit { water: Water(river), controller: Controller(river), readings }
 }
 
 pub fn Exhibit.tick(edit self, actions: Actions) {
@@ -55,6 +56,10 @@ pub fn Exhibit.tick(edit self, actions: Actions) {
       @controller.is_lit(index)
     }
   }
+
+  // The whole tick makes no copy of the river but the controller's.
+  claim Controller.tick.calls.size == 1 and Water.copy_from.calls.size <= 1
+  claim never allocates
 
   river = @controller.river
   @water.flow(river)

@@ -4,13 +4,17 @@ import ./water { Amount, Inlet, Water }
 
 pub type Reading = level(PlaceId, Amount) | gate(ChannelId, Inlet)
 
-// Replaces `readings` with one for each gauge.
-pub fn read_all(gauges: [Gauge], water: Water, edit readings: List<Reading>) {
-  claim readings.size == gauges.size
+// Returns room for a reading from each gauge.
+pub fn blank_readings(gauges: [Gauge]) -> List<Reading> {
+  List.filled(gauges.size, Reading.level(0, 0))
+}
+
+// Overwrites `readings`, which has one for each gauge.
+pub fn read_all(gauges: [Gauge], water: Water, edit readings: [Reading]) {
+  require readings.size == gauges.size
   claim every index, reading in readings { is_true_reading(reading, gauges[index], water) }
 
-  readings.clear()
-  for gauge in gauges { readings.push(read(gauge, water)) }
+  for index, gauge in gauges { readings[index] = read(gauge, water) }
 }
 
 pub spec fn is_true_reading(reading: Reading, gauge: Gauge, water: Water) -> Bool {

@@ -101,7 +101,7 @@ fn is_gauged(river: River, actions: Actions) -> Bool {
 fn readings(exhibit: Exhibit) -> List<Reading> {
   claim are_readings(result, exhibit.controller.river.gauges, exhibit.water)
 
-  var shown = List<Reading>()
+  var shown = gauges.blank_readings(exhibit.controller.river.gauges)
   gauges.read_all(exhibit.controller.river.gauges, exhibit.water, edit shown)
   shown
 }
