@@ -44,10 +44,10 @@ Each row has its own scale, and the chart needs a terminal about 110 columns wid
 
     printf 'run 20\nat 1 rain Barak 100\n' | tmp/rivergate examples/surma.river - --csv
 
-The exit code is 1 for a mistake in a file, and 2 for a wrong option or a file that can't be read.
+The exit code is 1 for a mistake in a file, 2 for a wrong option or a file that can't be read, and 3 if the output couldn't be written.
 
 ## Describing a river
-Both kinds of file have a statement on each line, with comments after `#`. Water is counted in units and time in ticks, as whole numbers up to 4,294,967,295. A name is one word, in any language. The parts in brackets are optional, and go in the order shown.
+Both kinds of file have a statement on each line, with comments after `#`. Water is counted in units and time in ticks, as whole numbers up to 4,294,967,295. A name is one word, in any language, and can't contain `#`. The parts in brackets are optional, and go in the order shown.
 
 | Statement | Meaning |
 |-|-|
@@ -94,12 +94,13 @@ The proofs hold for every river, and for every run that doesn't stop with a pani
 
 **The script, and copies:**
 - Each step through a script gives just the rain and the turns that it has for that tick, so none comes early or late. The loops that hand each step to the exhibit are only tested.
-- A copy of the river equals the original. A tick makes at most one, and none if the gauges show what was expected. Copying, flowing and forecasting allocate no memory once the exhibit is set up. How long they take was only measured.
+- A copy of the river equals the original. A tick makes at most one, and none if the gauges show what was expected. The exhibit's tick, with its copying and forecasting, allocates no memory. How long it takes was only measured.
 
 **Only tested:**
 - Every number in the CSV, and the report's lamps, peaks, notices and totals, against a slow, plain model on generated rivers and scripts. That covers the parts named above.
 - Reading the files, which is also what keeps a gate's handle within its channel's width.
 - The chart's bars and layout, the messages and the exit codes, by examples.
+- That a tick which surprises no gauge stays quick, however long the delays and the forecast are.
 - That a run doesn't panic, on damaged files and with the smallest and largest amounts.
 
 Indexes and sums that the compiler couldn't prove safe are checked at run time.
