@@ -1,15 +1,9 @@
 # Notes
 
 ## Open questions
-- Does the controller know what visitors do to the gates? The spec says that it "sees only its gauges", so it doesn't, unless staff put a gauge on that gate. Such a gauge shows the gate's opening and where its handle is set. Without one, opening a gate can flood a village with its lamp dark, and shutting one can keep a lamp lit for good. Every gate could have a gauge by default instead.
-- Should the forecast guess that rain which is falling will go on? It doesn't: it assumes that no more falls. So a long, steady rain lights a lamp only once enough has fallen to flood the village.
-- Has water that's exactly level with a bank crossed it? Here it hasn't. It has to be above the bank.
 - Should a fork's rounding even out over time? It doesn't: the odd unit always goes to the branch that's listed first. With 5 units a tick, a canal of width 1 beside a river of width 100 gets 1 each tick if it's listed first, and nothing if it's second. So the order of two lines can decide whether a village floods. Each fork could carry its remainders forward instead.
-- Does a lamp that was lit for one flood give notice of another? Here it does. If it's lit at tick 1 for a flood due at tick 20, and unseen rain floods the village at tick 14, that's 13 ticks of notice. Notice could count from when that flood was first forecast instead.
 - Should a script's line that comes after the run's end be refused? It's ignored without a word, so that a run can be cut short. A mistyped tick then loses its rain.
 - Should `#` begin a comment in the middle of a word? It does, so `gate Sluice#1 open 9` is a shut gate named Sluice, with no complaint. It could need a space before it instead.
-- Should Bangla digits be read as numbers, and a no-break space as a space? They aren't, so `bank ৩০` is refused, and a no-break space becomes part of its word.
-- Should a river's size be limited? The spec gives no limits, so there are none. Delays in the billions run out of memory, and the example takes minutes with `forecast 99999999`, since each surprise runs the copy that far.
 
 ## Rules that must always hold
 1. All the water poured in is stored, traveling or drained away, to the last unit.
@@ -24,10 +18,14 @@
 - Floodwater stays in its village until the channels take it away. A place with no channel out keeps all that it gets.
 - Of the channels out of a place, those with the highest sill take their water first. Those with equal sills share in proportion to their openings, and each share is rounded up, in the order listed.
 - A script's lines may be in any order. Showers that overlap add up, the last of a gate's settings in one tick wins, and anything after the run's end doesn't happen.
-- The controller knows how each gate starts, and assumes that one with no gauge stays that way.
-- If a lamp stays lit from one flood to the next, the second flood's notice also counts from when it came on.
+- The controller knows how each gate starts, and learns of its changes only by its gauge. It assumes that one with no gauge stays as it started.
+- The forecast assumes that no more rain falls, so a long, steady rain lights a lamp only once enough has fallen to flood the village.
+- Water that's level with a bank isn't a flood, and lights no lamp.
+- Notice counts from when the lamp came on, whichever flood lit it: an earlier one, or one that's still to come.
 - A line may end with LF, CR LF, CR or any of Unicode's other line breaks.
+- Tabs and all of Unicode's space characters (category Zs) separate words. A zero-width space doesn't.
+- A number's digits are all 0 to 9 or all ০ to ৯, and either kind may have a sign or leading zeros. Numbers are printed with 0 to 9. Digits in a name stay as typed, so `Pond1` and `Pond১` are two names.
 - A name is the same however its letters were typed, and is printed in Unicode's normal form (NFC). Capitals and joiners still count. Places and gates can't share one, and `sea` is reserved.
 - A run is refused if its rain, plus twice what its channels could carry, wouldn't fit in 63 bits.
-- Nothing else limits a river's size. Each tick of delay takes up to 12 bytes.
+- Nothing else limits a river's size, its delays or its forecast.
 - The chart's last column may cover fewer ticks than the others, so steady rain can look lighter there.
