@@ -1,3 +1,6 @@
+import random
+import ./chronicle { Chronicle }
+import ./diary { Flood }
 import ./model { World }
 import ./river_file
 import ./script
@@ -73,4 +76,32 @@ test "with every gauge, a flood is foreseen once it's in range and visitors have
       }
     }
   })
+}
+
+// Returns the same river, with its channel lines in another order.
+fn with_channels_shuffled(river_text: Str, seed: u64) -> Text {
+  lines = river_text.lines()
+  var channels = lines.filter(line => line.starts_with("channel")), rng = random.new(seed)
+  rng.shuffle(edit channels)
+  gauges = lines.filter(line => line.starts_with("gauge"))
+  places = lines.filter(line => not channels.has(line) and not gauges.has(line))
+  (places + channels + gauges).join("\n")
+}
+
+// Returns each tick's levels and lamps, and each village's floods with their notice.
+fn seen(river_text: Str, script_text: Str) -> (List<Text>, List<List<Flood>>) {
+  river = river_file.parse(river_text)
+  var chronicle = Chronicle(river), ticks = List<Text>()
+  script.parse(script_text, river).play((_, actions) => {
+    chronicle.tick(actions)
+    lit = List.filled_by(river.villages.size, index => chronicle.exhibit.controller.is_lit(index))
+    ticks.push("{chronicle.exhibit.water.levels} {lit}")
+  })
+
+  (ticks, chronicle.diaries.map(diary => diary.floods))
+}
+
+test "reordering the channel lines changes no level, lamp or notice" (world: World, seed: u64) {
+  shuffled = with_channels_shuffled(world.river_text(), seed)
+  expect seen(shuffled, world.script_text()) == seen(world.river_text(), world.script_text())
 }

@@ -56,6 +56,51 @@ pub spec fn intakes_are_right(river: River, before: Water, after: Water) -> Bool
   }
 }
 
+// Each branch of a fork gets less than one unit more or less than its exact share of what the fork
+// took, in proportion to its opening.
+pub spec fn shares_are_fair(river: River, after: Water) -> Bool {
+  after.fits(river) and every id, channel in river.channels {
+    room = fork_total(river, channel, openings(after))
+    room == 0 or -room < excess(river, after, id) < room
+  }
+}
+
+// If one branch's share was rounded up and another's down, the first had the larger fraction, or
+// else it didn't lose the tie.
+pub spec fn odd_units_are_earned(river: River, after: Water) -> Bool {
+  after.fits(river) and every up, winner in river.channels {
+    every down, loser in river.channels {
+      (gained, lost) = (excess(river, after, up), -excess(river, after, down))
+      fraction = fork_total(river, winner, openings(after)) - gained
+      if are_one_fork(winner, loser) and gained > 0 and lost > 0 {
+        fraction > lost or (fraction == lost and not wins_tie(loser, winner))
+      }
+    }
+  }
+}
+
+// The place listed first wins, and the sea comes last. To the same place, the shorter delay wins.
+pub spec fn wins_tie(one: Channel, other: Channel) -> Bool {
+  if one.outfall == other.outfall { return one.delay < other.delay }
+  :place(place) = one.outfall else return false
+  :place(other_place) = other.outfall else return true
+  place < other_place
+}
+
+// How much more than its exact share entered a channel, times its fork's total opening.
+pub spec fn excess(river: River, after: Water, id: Int) -> Int {
+  channel = river.channels.get(id) else return 0
+  (amounts, widths) = (entered(river, after), openings(after))
+  (amounts.get(id) else 0) * fork_total(river, channel, widths)
+    - (widths.get(id) else 0) * fork_total(river, channel, amounts)
+}
+
+pub spec fn are_one_fork(one: Channel, other: Channel) -> Bool {
+  one.source == other.source and one.sill == other.sill
+}
+
+pub spec fn openings(water: Water) -> [Int] { water.inlets().map(inlet => Int(inlet.opening)) }
+
 // What a place has left once it has let its water out, and before any arrives.
 spec fn kept(river: River, before: Water, after: Water, place: Int) -> Int {
   (before.levels.get(place) else 0) - total_from(river, place, 0, entered(river, after))
@@ -78,6 +123,10 @@ pub spec fn total_from(river: River, place: Int, sill: Int, amounts: [Int]) -> I
 
 pub spec fn total_to(river: River, outfall: Outfall, amounts: [Int]) -> Int {
   total(river, amounts, channel => channel.outfall == outfall)
+}
+
+pub spec fn fork_total(river: River, branch: Channel, amounts: [Int]) -> Int {
+  total(river, amounts, channel => are_one_fork(channel, branch))
 }
 
 // Takes an amount for each channel, and adds up those of the channels that count.

@@ -133,15 +133,18 @@ fn State.let_out(edit self, channels: [Channel], source: Int, sill: Int) {
     }
   }
 
-  var room = branches.sum(id => @openings[id])
-  var leaving = (@levels[source] - sill).clamp(0, room)
+  room = branches.sum(id => @openings[id])
+  leaving = (@levels[source] - sill).clamp(0, room)
   @levels[source] -= leaving
-  for id in branches {
-    amount = (leaving * @openings[id]).ceil_div(room)
+  left_over = leaving - branches.sum(id => leaving * @openings[id] / room)
+  ranked = branches.sorted_by(id => {
+    (-(leaving * @openings[id] % room), channels[id].outfall(), channels[id].delay)
+  })
+
+  for rank, id in ranked {
+    amount = leaving * @openings[id] / room + Int(rank < left_over)
     arrival = @tick + channels[id].delay
     @parcels.push(Parcel { arrival, outfall: channels[id].outfall(), amount })
-    leaving -= amount
-    room -= @openings[id]
   }
 }
 

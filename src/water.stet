@@ -153,6 +153,8 @@ pub fn Water.flow(edit self, river: River) {
   claim laws.channels_advanced(river, old self, self)
   claim laws.water_routed(river, old self, self)
   claim laws.intakes_are_right(river, old self, self)
+  claim laws.shares_are_fair(river, self)
+  claim laws.odd_units_are_earned(river, self)
   claim never allocates
 
   move_gates(edit @lines, river)
