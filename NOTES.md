@@ -1,7 +1,6 @@
 # Notes
 
 ## Open questions
-- Should a fork's rounding even out over time? It doesn't: the odd unit always goes to the branch that's listed first. With 5 units a tick, a canal of width 1 beside a river of width 100 gets 1 each tick if it's listed first, and nothing if it's second. So the order of two lines can decide whether a village floods. Each fork could carry its remainders forward instead.
 - Should a script's line that comes after the run's end be refused? It's ignored without a word, so that a run can be cut short. A mistyped tick then loses its rain.
 - Should `#` begin a comment in the middle of a word? It does, so `gate Sluice#1 open 9` is a shut gate named Sluice, with no complaint. It could need a space before it instead.
 
@@ -12,11 +11,13 @@
 4. The forecast never peeks at rain that has yet to fall, or at anything else that no gauge shows.
 5. Copying the river is cheap, and running a copy ahead never disturbs the real one.
 6. The notice reported for a flood is the time that the lamp had really been lit, without a break, when the flood began.
+7. Reordering a river's channel lines never changes a level, a lamp or a notice.
+8. Every branch of a fork gets less than one unit more or less than its exact share.
 
 ## Other rules that a user would notice
 - Water spends at least one tick in each place, on top of the channels' delays.
 - Floodwater stays in its village until the channels take it away. A place with no channel out keeps all that it gets.
-- Of the channels out of a place, those with the highest sill take their water first. Those with equal sills share in proportion to their openings, and each share is rounded up, in the order listed.
+- A fork carries nothing from one tick to the next, so under a steady trickle a narrow branch may never get a unit.
 - A script's lines may be in any order. Showers that overlap add up, the last of a gate's settings in one tick wins, and anything after the run's end doesn't happen.
 - The controller knows how each gate starts, and learns of its changes only by its gauge. It assumes that one with no gauge stays as it started.
 - The forecast assumes that no more rain falls, so a long, steady rain lights a lamp only once enough has fallen to flood the village.

@@ -69,6 +69,8 @@ Both kinds of file have a statement on each line, with comments after `#`. Water
 ## How it works
 In each tick the gates move, places let water into their channels, water arrives, visitors act, and then the controller reads its gauges.
 
+Of the channels out of a place, those with the highest sill take their water first. Those at the same sill are a fork. Each branch gets its exact share, in proportion to its opening in that tick, rounded down, and the units left over go one each to the branches that lost the largest fractions. So 7 units at openings of 2, 3 and 5 divide as 1, 2 and 4. In a tie, the branch to the place listed first wins, and the sea comes last. To the same place, the shorter delay wins. The order of the channel lines changes no level, lamp or notice.
+
 The controller keeps its own estimate of the river, and corrects it wherever it has a gauge. Its forecast is a copy of that estimate, run ahead with no more rain. All the delay lines are rings in one flat list, and the layout is shared, so a copy is three block moves: about 600 bytes for the example. When the gauges show just what was expected, nothing is copied, and the last forecast is extended by one tick. A million ticks of the example take under half a second with occasional storms, and about 2 seconds in constant rain.
 
 ## What's proved and what's tested
@@ -78,7 +80,8 @@ The proofs hold for every river, and for every run that doesn't stop with a pani
 - After every tick, all the rain poured in is stored, traveling or drained away, to the last unit.
 - Water takes exactly a channel's delay to pass along it, whatever visitors do meanwhile.
 - What enters a channel comes from its source, and what leaves it goes to its outfall. Rain lands on the tray that it's poured on. Nothing else changes a real level or reaches the sea, so the controller never disturbs the real river.
-- A channel takes no more than its opening, nothing from below its sill, and nothing that arrived in the same tick. It takes less than its opening only if no water is left above its sill. That settles how much a fork takes in all. How its branches divide that is only tested.
+- A channel takes no more than its opening, nothing from below its sill, and nothing that arrived in the same tick. It takes less than its opening only if no water is left above its sill. That settles how much a fork takes in all.
+- Each branch of a fork gets less than one unit more or less than its exact share of that. One that's rounded up never had a smaller fraction than one that's rounded down, or would have lost a tie to it.
 - In a tick, each gate moves toward its handle by its speed, or by what's left of the way. Turning a handle doesn't move the gate.
 
 **The lamps** (src/promises.stet has the rules about a whole visit):
@@ -98,6 +101,7 @@ The proofs hold for every river, and for every run that doesn't stop with a pani
 
 **Only tested:**
 - Every number in the CSV, and the report's lamps, peaks, notices and totals, against a slow, plain model on generated rivers and scripts. That covers the parts named above.
+- That reordering the channel lines changes no level, lamp or notice, on generated rivers.
 - Reading the files, which is also what keeps a gate's handle within its channel's width.
 - The chart's bars and layout, the messages and the exit codes, by examples.
 - That a tick which surprises no gauge stays quick, however long the delays and the forecast are.

@@ -1,5 +1,6 @@
 // The fixed parts of the table, as staff built them. All that changes is in `Water`, so the real
 // river and every copy of it share one River.
+import ./laws
 
 // Positions in `River.places` and `River.channels`.
 pub type PlaceId = Size
@@ -28,7 +29,8 @@ pub data Channel {
 // What a tick needs to know about a channel, packed to be read in order.
 //
 // A fork is the channels that leave one place at the same sill, and so share the water above it.
-// They're next to each other, and the first has their count in `fork_size`. The others have 0.
+// They're next to each other, in the order that they win ties, and the first has their count in
+// `fork_size`. The others have 0.
 pub data Outlet {
   channel: ChannelId,
   source: PlaceId,
@@ -55,6 +57,7 @@ pub type River {
 
   // The lists that a tick reads have each channel, gate and village once, as staff described it.
   claim are_outlets_of(@outlets, @channels) and are_in_order(@outlets) and are_forked(@outlets)
+  claim are_in_tie_order(@outlets, @channels)
   claim @gated.all_distinct(id => id)
   claim every id in @gated { id < @channels.size }
   claim every id, channel in @channels { @gated.has(id) == (channel.gate is not none) }
@@ -80,6 +83,17 @@ pub spec fn are_in_order(outlets: [Outlet]) -> Bool {
     every earlier in 0..later {
       (a, b) = (outlets[earlier], outlets[later])
       a.source > b.source or (a.source == b.source and a.sill >= b.sill)
+    }
+  }
+}
+
+// Whether no branch of a fork comes after one that it would beat in a tie.
+pub spec fn are_in_tie_order(outlets: [Outlet], channels: [Channel]) -> Bool {
+  every later in 0..outlets.size {
+    every earlier in 0..later {
+      channels.get(outlets[earlier].channel) is some(a)
+        and channels.get(outlets[later].channel) is some(b)
+        and not (laws.are_one_fork(a, b) and laws.wins_tie(b, a))
     }
   }
 }
@@ -152,13 +166,18 @@ pub fn River.gate(self, channel: ChannelId) -> read Gate {
 
 fn arrange_outlets(channels: [Channel]) -> List<Outlet> {
   claim are_outlets_of(result, channels) and are_in_order(result) and are_forked(result)
+  claim are_in_tie_order(result, channels)
 
   var outlets = List.filled_by(channels.size, id => {
     Channel { source, outfall, sill, .. } = channels[id]
     Outlet { channel: id, source, outfall, sill, fork_size: 0 }
   })
 
-  outlets.sort_by(outlet => (-outlet.source, -Int(outlet.sill)))
+  outlets.sort_by(outlet => {
+    end = if outlet.outfall is :place(place) { Int(place) } else { Int.max_value() }
+    (-outlet.source, -Int(outlet.sill), end, channels[outlet.channel].delay)
+  })
+
   count_forks(edit outlets)
   outlets
 }

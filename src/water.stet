@@ -1,10 +1,11 @@
 // Everything on the table that moves: the water, and the gates. It's three flat lists of plain
 // numbers, so a copy is three block moves.
-part proofs/water
+part fork, proofs/fork, proofs/water
 
 import ./laws { has_moved, total_from, total_to }
 import ./river {
-  Channel, ChannelId, Outfall, Outlet, PlaceId, River, Village, are_forked, starts_fork,
+  Channel, ChannelId, Outfall, Outlet, PlaceId, River, Village, are_forked, are_in_order,
+  starts_fork,
 }
 
 pub type Amount = Int where it >= 0
@@ -163,18 +164,30 @@ pub fn Water.flow(edit self, river: River) {
   // reaches it. That's what lets one pass do both jobs.
   spec moved = @lines
   spec var progress = Progress.start(river)
-  var room = 0
+  spec openings = openings_of(moved, river.outlets)
+  var division = Division {}, plan: ProofOnly<Plan> = proof_only(Plan { shares: [] })
   for index, outlet in river.outlets {
     invariant @lines.size == moved.size
       and every id, line in @lines { line.inlet == moved[id].inlet }
     invariant progress.is_at(river, index) and progress.has_lines(old self, @lines, @cells)
     invariant progress.has_levels(river, old self, @levels, @drained)
     invariant progress.has_sources(river, old self, @levels, index)
-    invariant progress.has_intakes(river, old self, moved, index, room)
-    invariant room == room_from(river.outlets, moved, index)
+    invariant progress.has_intakes(river, old self, moved, index, plan.to_come(index))
+    invariant plan.is_fair(river.outlets, openings)
+    invariant plan.is_at(river.outlets, openings, index, division)
+    invariant starts_fork(river.outlets, index)
+      or plan.uses(
+        openings,
+        index,
+        max(@levels[river.outlets[index].source] - river.outlets[index].sill, 0),
+      )
+    invariant every at in 0..index {
+      progress.entered[river.outlets[at].channel] == plan.shares[at]
+    }
 
     spare = max(@levels[outlet.source] - outlet.sill, 0)
-    entering = intake(river.outlets, index, @lines, proof_only(moved), spare, edit room)
+    entering =
+      intake(river.outlets, index, @lines, spare, edit division, proof_only(moved), edit plan)
     @levels[outlet.source] -= entering
     arriving = pass(edit @lines, edit @cells, outlet.channel, entering)
     match outlet.outfall {
@@ -190,6 +203,9 @@ pub fn Water.flow(edit self, river: River) {
   prove every id in 0..river.channels.size { progress.is_done[id] }
   prove progress.entered == laws.entered(river, self)
   prove progress.arrived == laws.arrived(river, old self)
+  prove plan.shares == by_outlet(river.outlets, laws.entered(river, self))
+  prove openings == by_outlet(river.outlets, laws.openings(self))
+  proof forks_are_fair(river, self)
 }
 
 inline fn move_gates(edit lines: [Line], river: River) {
@@ -214,41 +230,54 @@ inline fn move_gates(edit lines: [Line], river: River) {
   }
 }
 
-// Returns how much of the spare water enters an outlet. `room` carries the opening that's left in
-// its fork from one outlet to the next.
+// Returns how much of the spare water enters an outlet. A fork's first outlet divides the water for
+// them all, and `division` carries that to the others.
 inline fn intake(
   outlets: [Outlet],
   index: Size,
   lines: [Line],
-  moved: ProofOnly<List<Line>>,
   spare: Amount,
-  edit room: Int,
+  edit division: Division,
+  moved: ProofOnly<List<Line>>,
+  edit plan: ProofOnly<Plan>,
 ) -> u32 {
   proved require index < outlets.size, are_forked(outlets)
   proved require lines.size == moved.size, every id, line in lines { line.inlet == moved[id].inlet }
-  proved require room == room_from(outlets, moved, index)
-  claim room == room_from(outlets, moved, index + 1)
+  spec openings = openings_of(moved, outlets)
+  proved require plan.is_fair(outlets, openings), plan.is_at(outlets, openings, index, division)
+  proved require starts_fork(outlets, index) or plan.uses(openings, index, spare)
+  claim plan.is_fair(outlets, openings) and plan.is_at(outlets, openings, index + 1, division)
+  claim plan.uses(openings, index + 1, spare - result)
+  claim (old plan).shares.is_prefix_of(plan.shares) and result == plan.shares[index]
   claim result <= spare and result <= opening_of(moved, outlets[index])
-  claim if result < opening_of(moved, outlets[index]) or spare <= old room {
-    spare - result <= room
+  claim if result < opening_of(moved, outlets[index]) or spare <= (old plan).to_come(index) {
+    spare - result <= plan.to_come(index + 1)
   }
 
   outlet = outlets[index]
   opening = lines[outlet.channel].inlet.opening
-  if outlet.fork_size == 1 { return u32(min(spare, Int(opening))) }
-  for at, branch in outlets[index..index + outlet.fork_size] {
-    invariant if at == 0 {
-      room == old room
-    } else {
-      room + room_from(outlets, moved, index + at) == opening + room_from(outlets, moved, index + 1)
-    }
-
-    room += lines[branch.channel].inlet.opening
+  if outlet.fork_size == 1 {
+    entering = min(spare, Int(opening))
+    proof lone_is_divided(entering, opening)
+    prove openings[index..index + 1] == [Int(opening)]
+    proof fork_is_planned(plan, outlets, openings, [entering], entering)
+    plan = proof_only(Plan { shares: plan.shares + [entering] })
+    return u32(entering)
   }
 
-  entering = share(spare, opening, room)
-  room -= opening
-  entering
+  if outlet.fork_size > 1 {
+    branches = outlets[index..index + outlet.fork_size]
+    division = divide(spare, branches, index, lines)
+    prove openings_of(lines, branches) == openings[index..index + outlet.fork_size]
+    spec shares = division.shares(index, openings_of(lines, branches))
+    proof fork_is_planned(plan, outlets, openings, shares, division.water)
+    plan = proof_only(Plan { shares: plan.shares + shares })
+  }
+
+  prove index < plan.shares.size and plan.uses(openings, index, spare)
+  prove plan.to_come(index) == plan.shares[index] + plan.to_come(index + 1)
+  prove plan.to_come(index + 1) >= 0
+  division.share(index, opening)
 }
 
 // Moves one channel's water on by a tick, and returns what comes out of it.
@@ -283,23 +312,4 @@ fn Inlet.move(edit self, speed: u32) {
   } else {
     @opening -= min(speed, @opening - @handle)
   }
-}
-
-// Returns one channel's part of the spare water, in proportion to its opening and rounded up.
-// `room` is the total opening of this channel and those after it in its fork.
-fn share(spare: Amount, opening: u32, room: Int) -> u32 {
-  require opening <= room
-  claim result <= spare and result <= opening
-  claim if spare >= room {
-    result == opening
-  } else {
-    (result - 1) * room < spare * opening <= result * room
-  }
-
-  // It never leaves more than the rest of the fork can take, unless they'll all be full.
-  claim if spare <= room { spare - result <= room - opening }
-
-  // A fork's last branch needs no division, and nor does a fork that's dry or full.
-  if opening == room or spare == 0 or spare >= room { return u32(min(spare, Int(opening))) }
-  u32(spare.mul_div(opening, room, :ceiling) else panic("a share is at most its opening"))
 }

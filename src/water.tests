@@ -1,4 +1,4 @@
-import ./river { Channel, Gate, Place }
+import ./river { Channel, Gate, Place, Positive }
 
 fn ponds(count: Size, take channels: List<Channel>) -> River {
   River(List.filled_by(count, id => Place { name: "pond{id}", kind: :pond }), channels)
@@ -28,14 +28,14 @@ test "a channel takes no more than its width, and nothing below its sill" {
   expect (late.stored(), late.traveling(), late.drained) == (10, 0, 9)
 }
 
-test "a fork shares by width, and the odd unit goes to the first branch" {
+test "a fork shares by width, and the odd unit goes to the branch that lost most" {
   river = ponds(3, [
     Channel { source: 0, outfall: :place(1), delay: 1, width: 10 },
     Channel { source: 0, outfall: :place(2), delay: 1, width: 20 },
   ])
 
   expect after(river, 9, 2).levels == [0, 3, 6]
-  expect after(river, 10, 2).levels == [0, 4, 6]
+  expect after(river, 10, 2).levels == [0, 3, 7]
   expect after(river, 100, 2).levels == [40, 10, 20]
 }
 
@@ -52,6 +52,26 @@ test "the widest channels share without overflow" {
   wide = Channel { source: 0, outfall: :place(1), delay: 1, width: u32.max_value() }
   river = ponds(3, [wide, Channel { ..wide, outfall: :place(2) }])
   expect after(river, 8_000_000_001, 2).levels == [0, 4_000_000_001, 4_000_000_000]
+}
+
+// The plain model's forks are small. These have any number of branches, of any width, many alike.
+test "a fork of any size divides as sorting its fractions would" (
+  drawn: List<(Positive, u8)>,
+  fill: u32,
+) {
+  widths = drawn.flat_map(((width, copies)) => List.filled(Int(copies) % 3 + 1, width))
+  room = widths.sum(width => Int(width))
+  amount = Int(i128(room) * fill / u32.max_value())
+  exact = widths.map(width => i128(amount) * width)
+  var shares = exact.map(product => Int(product / room))
+  ranked = List.filled_by(widths.size, at => at).sorted_by(at => -Int(exact[at] % room))
+  for at in ranked[..amount - shares.sum()] { shares[at] += 1 }
+
+  channels = List.filled_by(widths.size, at => {
+    Channel { source: 0, outfall: :place(at + 1), delay: 1, width: widths[at] }
+  })
+
+  expect after(ponds(widths.size + 1, channels.reversed()), amount, 2).levels[1..] == shares
 }
 
 test "a gate creeps toward its handle, and can turn back" {

@@ -43,3 +43,15 @@ printf 'tray Hills\nchannel Hills to sea delay 1000000 width 9\nforecast 5\n' > 
 printf 'run 1000002\nat 1 rain Hills 9\n' > script
 timeout 30 "$PROGRAM" river script --csv > out || { echo "a slow channel's CSV didn't finish"; exit 1; }
 [ "$(tail -n 2 out | tr '\n' ' ')" = '1000001,0,9,0,9,0 1000002,0,9,0,0,9 ' ]
+
+# A fork of 50,000 branches, some alike and some very wide, that's never full. Comparing each branch
+# with every other would take many minutes.
+awk 'BEGIN {
+  print "tray Hills\nforecast 0"
+  for (i = 1; i <= 50000; i++) {
+    printf "channel Hills to sea delay 1 width %.0f\n", i % 2 ? 1000 : i * 85000
+  }
+}' > river
+printf 'run 100\nat 1 rain Hills 4294967295 for 100\n' > script
+timeout 30 "$PROGRAM" river script --csv > out || { echo "a wide fork didn't finish"; exit 1; }
+[ "$(tail -n 1 out)" = '100,4294967295,429496729500,4294967295,4294967295,420906794910' ]

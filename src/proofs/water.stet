@@ -75,19 +75,19 @@ spec fn Progress.has_sources(
   }
 }
 
-// The outlets that are done keep the law, except that the latest fork has `room` still to fill.
+// The outlets that are done keep the law, except that the latest fork has `rest` still to take.
 spec fn Progress.has_intakes(
   self,
   river: River,
   before: Water,
   lines: [Line],
   index: Int,
-  room: Int,
+  rest: Int,
 ) -> Bool {
   0 <= index <= river.outlets.size and every at in 0..index {
     (outlet, latest) = (river.outlets[at], river.outlets[index - 1])
     (amount, spare) = (@entered.get(outlet.channel) else 0, @spare(river, before, outlet))
-    to_come = if outlet.source == latest.source and outlet.sill == latest.sill { room } else { 0 }
+    to_come = if outlet.source == latest.source and outlet.sill == latest.sill { rest } else { 0 }
     amount <= opening_of(lines, outlet)
       and (amount == 0 or spare >= 0)
       and (amount == opening_of(lines, outlet) or spare <= to_come)
@@ -96,15 +96,6 @@ spec fn Progress.has_intakes(
 
 spec fn opening_of(lines: [Line], outlet: Outlet) -> Int {
   lines.get(outlet.channel)?.inlet.opening else 0
-}
-
-// The total opening of the outlets from `index` up to where a fork next starts.
-spec fn room_from(outlets: [Outlet], lines: [Line], index: Int) -> Int {
-  decreases outlets.size - index
-  claim result >= 0
-
-  if starts_fork(outlets, index) { return 0 }
-  opening_of(lines, outlets[index]) + room_from(outlets, lines, index + 1)
 }
 
 // A channel's amount counts at its own two ends, and nowhere else.
