@@ -163,6 +163,39 @@ test "a tie goes to the place listed first, then the shorter delay, and the sea 
   })
 }
 
+test "a # inside a word doesn't begin a comment" with scenarios {
+  river = """
+    # the sluice
+    tray Hills #north
+    village Town bank 5
+    channel Hills to Town delay 1 width 9 gate Sluice#1 open 9 # starts open
+    gauge Hills
+    gauge Sluice#1
+    forecast 3
+    """
+
+  visit = "run 4\nat 1 rain Hills 9\nat 2 gate Sluice#1 0 #shut it"
+  expected = """
+    tick,Hills level,Town level,Sluice#1 opening,Town lamp,poured,stored,traveling,drained
+    1,9,0,9,1,9,9,0,0
+    2,0,0,9,1,9,0,9,0
+    3,0,9,8,1,9,9,0,0
+    4,0,9,7,1,9,9,0,0
+
+    """
+
+  with_brook(() => {
+    expect run_on(river, visit) == CommandResult { stdout: expected }
+  })
+}
+
+test "a number with a # in it is refused" with scenarios {
+  message = "script, line 2: expected a whole number from 0 to 4294967295, but found '9#x'"
+  with_brook(() => {
+    expect run_on(brook, "run 4\nat 1 rain Hills 9#x for 3") == refusal(1, message)
+  })
+}
+
 test "bad input is refused, with its place" with scenarios {
   with_brook(() => {
     write_file("binary", [u8(255)])
