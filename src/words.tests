@@ -10,13 +10,24 @@ table LineEnd         | text: Str {
   paragraph_separator | "\u{2029}"
 }
 
-data Line { numbers: List<u8>, has_comment: Bool, end: LineEnd }
+// What a word or a comment may hold, besides a number.
+table Piece   | text: Str {
+  hash        | "#"
+  latin       | "x"
+  bangla      | "হাওর"
+  punctuation | "/;,'\"\\"
+}
+
+data Word { number: u8, rest: List<Piece> }
+data Line { words: List<Word>, comment: List<Piece>?, end: LineEnd }
+
+fn spelled(pieces: [Piece]) -> Text { pieces.map(piece => piece.text).join("") }
 
 test "every statement that was written is read, with its own words and line" (lines: List<Line>) {
   var text = "", written = List<(Size, Text)>()
   for index, line in lines {
-    wording = line.numbers.map(number => "{number}").join(" ")
-    comment = if line.has_comment { "# run 5" } else { "" }
+    wording = line.words.map(word => "{word.number}{spelled(word.rest)}").join(" ")
+    comment = line.comment.map(pieces => "#{spelled(pieces)} run 5") else ""
     text.add("{wording} {comment}{line.end.text}")
     if not wording.is_empty() { written.push((index + 1, wording)) }
   }
