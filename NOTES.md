@@ -2,7 +2,6 @@
 
 ## Open questions
 - Should a script's line that comes after the run's end be refused? It's ignored without a word, so that a run can be cut short. A mistyped tick then loses its rain.
-- Should `#` begin a comment in the middle of a word? It does, so `gate Sluice#1 open 9` is a shut gate named Sluice, with no complaint. It could need a space before it instead.
 
 ## Rules that must always hold
 1. All the water poured in is stored, traveling or drained away, to the last unit.

@@ -1,5 +1,5 @@
 // Reads the form that river files and scripts share: a statement on each line, made of words, with
-// comments after a #.
+// a comment from any word that begins with #.
 import unicode
 
 // A mistake in the file as a whole has no line number.
@@ -11,7 +11,8 @@ pub type Statement { line_number: Size, words: List<Str>, position: Size = 0 }
 pub fn statements(text: Str) -> List<Statement> {
   var found = List<Statement>()
   for index, line in lines(text) {
-    words = line.cut('#').0.words().list()
+    var words = line.words().list()
+    if words.find_where(word => word.starts_with("#")) is some(comment) { words.truncate(comment) }
     if not words.is_empty() { found.push(Statement { line_number: index + 1, words }) }
   }
 
