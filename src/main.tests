@@ -196,6 +196,28 @@ test "a number with a # in it is refused" with scenarios {
   })
 }
 
+fn too_late(line_number: Int, tick: Int) -> Text {
+  message = "tick {tick} is after the run's end, so this line does nothing"
+  "rivergate: script, line {line_number}: {message}\n"
+}
+
+test "a line after the run's end is reported, but not a shower that outlasts it" with scenarios {
+  river = "tray Hills\nvillage Town bank 5\nchannel Hills to Town delay 1 width 9\ngauge Hills\nforecast 3"
+  expected = """
+    tick,Hills level,Town level,Town lamp,poured,stored,traveling,drained
+    1,0,0,0,0,0,0,0
+    2,0,0,0,0,0,0,0
+    3,0,0,0,0,0,0,0
+    4,2,0,0,2,2,0,0
+
+    """
+
+  with_brook(() => {
+    expect run_on(river, "run 4\nat 11 rain Hills 9\nat 4 rain Hills 2 for 5")
+      == CommandResult { stdout: expected, stderr: too_late(2, 11) }
+  })
+}
+
 test "bad input is refused, with its place" with scenarios {
   with_brook(() => {
     write_file("binary", [u8(255)])
