@@ -218,6 +218,47 @@ test "a line after the run's end is reported, but not a shower that outlasts it"
   })
 }
 
+type Tick = Int where 1 <= it <= 8
+type ScriptLine = rain(Tick, ticks: Tick) | turn(Tick) | comment
+
+test "every line is either played or reported, in the file's order" (
+  lines: List<ScriptLine>,
+  last_tick: Tick,
+  is_csv: Bool,
+) with scenarios {
+  var whole = "", in_time = "", reports = ""
+  for index, line in lines {
+    (tick, text) = match line {
+      :rain(at, ticks) => (Int(at), "at {at} rain Hills 3 for {ticks}\n")
+      :turn(at) => (Int(at), "at {at} gate Drain 4\n")
+      :comment => (0, "# at 9 rain Hills 3\n")
+    }
+
+    whole.add(text)
+    if tick <= last_tick { in_time.add(text) } else { reports.add(too_late(index + 1, tick)) }
+  }
+
+  options = if is_csv { "--csv" } else { "" }
+  with_brook(() => {
+    played = run_on(brook, "{in_time}run {last_tick}", options).stdout
+    expect run_on(brook, "{whole}run {last_tick}", options)
+      == CommandResult { stdout: played, stderr: reports }
+  })
+}
+
+test "a mistake is reported alone, without the lines after the run's end" with scenarios {
+  late = "at 4294967295 gate Drain 1"
+  deluge = "at 1 rain Hills 4294967295 for 4294967294"
+  with_brook(() => {
+    expect run_on(brook, "run 4\n{late}\nat 12 rain Town 2")
+      == refusal(1, "script, line 3: no tray is named 'Town'")
+    expect run_on(brook, "run 4294967294\n{late}\n{deluge}")
+      == refusal(1, "this run could have too much water to count")
+    expect run_on("pond A\npond A", "run 4\n{late}")
+      == refusal(1, "river, line 2: the name 'A' is taken")
+  })
+}
+
 test "bad input is refused, with its place" with scenarios {
   with_brook(() => {
     write_file("binary", [u8(255)])
