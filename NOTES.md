@@ -1,7 +1,7 @@
 # Notes
 
 ## Open questions
-- Should a script's line that comes after the run's end be refused? It's ignored without a word, so that a run can be cut short. A mistyped tick then loses its rain.
+None.
 
 ## Rules that must always hold
 1. All the water poured in is stored, traveling or drained away, to the last unit.
@@ -17,7 +17,8 @@
 - Water spends at least one tick in each place, on top of the channels' delays.
 - Floodwater stays in its village until the channels take it away. A place with no channel out keeps all that it gets.
 - A fork carries nothing from one tick to the next, so under a steady trickle a narrow branch may never get a unit.
-- A script's lines may be in any order. Showers that overlap add up, the last of a gate's settings in one tick wins, and anything after the run's end doesn't happen.
+- A script's lines may be in any order. Showers that overlap add up, and the last of a gate's settings in one tick wins.
+- Lines after the run's end are reported before the run's output, and not at all if either file has a mistake. A shower that starts in time and outlasts the run isn't reported.
 - The controller knows how each gate starts, and learns of its changes only by its gauge. It assumes that one with no gauge stays as it started.
 - The forecast assumes that no more rain falls, so a long, steady rain lights a lamp only once enough has fallen to flood the village.
 - Water that's level with a bank isn't a flood, and lights no lamp.

@@ -66,6 +66,10 @@ Both kinds of file have a statement on each line. A `#` at the start of a word b
 | `at TICK rain TRAY N [for TICKS]` | Pour N on a tray in each of those ticks (default 1). |
 | `at TICK gate NAME N` | Set a gate's handle, from 0 (shut) to its channel's width. The gate starts to move at the next tick. |
 
+An `at` line whose tick is after the run's last does nothing. The run goes ahead and exits with 0, but each such line is named on standard error:
+
+    rivergate: script, line 2: tick 11 is after the run's end, so this line does nothing
+
 ## How it works
 In each tick the gates move, places let water into their channels, water arrives, visitors act, and then the controller reads its gauges.
 
@@ -103,6 +107,7 @@ The proofs hold for every river, and for every run that doesn't stop with a pani
 - Every number in the CSV, and the report's lamps, peaks, notices and totals, against a slow, plain model on generated rivers and scripts. That covers the parts named above.
 - That reordering the channel lines changes no level, lamp or notice, on generated rivers.
 - Reading the files, which is also what keeps a gate's handle within its channel's width.
+- That each line after the run's end is reported, on generated scripts.
 - The chart's bars and layout, the messages and the exit codes, by examples.
 - That a tick which surprises no gauge stays quick, however long the delays and the forecast are.
 - That a run doesn't panic, on damaged files and with the smallest and largest amounts.

@@ -35,6 +35,11 @@ fn load<T: Owned>(role: Str, path: Path?, parse: fn(Str) -> T fails Mistake) -> 
 fn run(options: Options) {
   river = load("river", options.river.path(), text => river_file.parse(text))
   visit = load("script", options.script.path(), text => script.parse(text, river))
+  for line in visit.late_lines() {
+    message = "tick {line.tick} is after the run's end, so this line does nothing"
+    io.print_error("rivergate: script, line {line.line_number}: {message}")
+  }
+
   io.with_stdout(write => {
     if options.csv { logbook.run(river, visit, write) } else { write(report.run(river, visit)) }
   }) catch e {

@@ -13,7 +13,7 @@ pub data Turn { channel: ChannelId, handle: u32 }
 pub data Actions { rains: List<Rain> = [], turns: List<Turn> = [] }
 
 type Change = shower(rain: Rain, ticks: Positive) | turn(Turn)
-data Event { tick: Positive, change: Change }
+data Event { line_number: Size, tick: Positive, change: Change }
 data Shower { rain: Rain, ticks_left: u32 }
 
 pub type Script {
@@ -50,6 +50,16 @@ pub fn Script.play<E>(self, on_tick: fn(Size, Actions) fails E) {
     playhead.advance()
     on_tick(tick, playhead.actions)
   }
+}
+
+pub data LateLine { line_number: Size, tick: Positive }
+
+// Returns the lines that `play` never reaches, in the order that they were written.
+pub fn Script.late_lines(self) -> List<LateLine> {
+  @events
+    .filter(event => event.tick > @ticks)
+    .map(event => LateLine { line_number: event.line_number, tick: event.tick })
+    .sorted_by(line => line.line_number)
 }
 
 // How far a script has been played, and what visitors did in the latest tick.
@@ -115,7 +125,8 @@ pub fn parse(text: Str, river: River) -> Script {
       ticks = statement.number(least: 1)
     } else if statement.accept("at") {
       tick = statement.number(least: 1)
-      events.push(Event { tick, change: parse_change(edit statement, river) })
+      change = parse_change(edit statement, river)
+      events.push(Event { line_number: statement.line_number, tick, change })
     } else {
       fail statement.expected("run or at")
     }

@@ -6,7 +6,7 @@ import unicode
 pub data Mistake { line_number: Size?, message: Text }
 
 // The words of one line, which are read from left to right.
-pub type Statement { line_number: Size, words: List<Str>, position: Size = 0 }
+pub type Statement { pub readonly line_number: Size, words: List<Str>, position: Size = 0 }
 
 pub fn statements(text: Str) -> List<Statement> {
   var found = List<Statement>()

@@ -55,3 +55,10 @@ awk 'BEGIN {
 printf 'run 100\nat 1 rain Hills 4294967295 for 100\n' > script
 timeout 30 "$PROGRAM" river script --csv > out || { echo "a wide fork didn't finish"; exit 1; }
 [ "$(tail -n 1 out)" = '100,4294967295,429496729500,4294967295,4294967295,420906794910' ]
+
+# A long script that's cut short, so that nearly all of its lines are reported.
+awk 'BEGIN { print "run 1"; for (i = 200000; i >= 1; i--) print "at", i, "rain Hills 1" }' > script
+"$PROGRAM" river script --csv > out 2> err
+expect_balanced 1 1
+[ "$(grep -c "after the run's end" err)" = 199999 ]
+tail -n 1 err | grep -q '^rivergate: script, line 200000: tick 2 is'
