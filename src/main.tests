@@ -196,6 +196,33 @@ test "a number with a # in it is refused" with scenarios {
   })
 }
 
+test "numbers may be typed in Bangla, and digits in names stay as typed" with scenarios {
+  river = """
+    tray পাহাড়১
+    village Town bank ১০ # low
+    channel পাহাড়১ to Town delay ২ width ৯
+    gauge পাহাড়১
+    forecast ৩
+    """
+
+  expected = """
+    tick,পাহাড়১ level,Town level,Town lamp,poured,stored,traveling,drained
+    1,6,0,0,6,6,0,0
+    2,6,0,1,12,6,6,0
+    3,0,0,1,12,0,12,0
+    4,0,6,1,12,6,6,0
+    5,0,12,1,12,12,0,0
+
+    """
+
+  mixed = "script, line 2: expected a whole number from 0 to 4294967295, but found '1৪'"
+  with_brook(() => {
+    expect run_on(river, "run ৫\nat ১ rain পাহাড়১ ৬ for 2") == CommandResult { stdout: expected }
+    expect run_on(brook, "run 4\nat 1 rain Hills 1৪") == refusal(1, mixed)
+    expect run_on(brook, "run ৪\nat ১১ rain Hills ৯").stderr == too_late(2, 11)
+  })
+}
+
 fn too_late(line_number: Int, tick: Int) -> Text {
   message = "tick {tick} is after the run's end, so this line does nothing"
   "rivergate: script, line {line_number}: {message}\n"

@@ -59,12 +59,25 @@ pub fn Statement.name(edit self) -> Text {
 pub fn Statement.number(edit self, least: u32 = 0, most: u32 = u32.max_value()) -> u32 {
   claim if succeeds { least <= result <= most }
 
-  if @words.get(@position)?.to_int() is some(number) and least <= number <= most {
+  if @words.get(@position) is some(word)
+      and whole_number(word) is some(number)
+      and least <= number <= most {
     @position += 1
     return u32(number)
   }
 
   fail @expected("a whole number from {least} to {most}")
+}
+
+// Reads digits that are all 0 to 9, or all ০ to ৯. A mix is refused, since ৪ looks like 8.
+fn whole_number(word: Str) -> Int? {
+  if word.chars.any(char => char is '0'..='9') { return word.to_int() }
+  var latin = ""
+  for char in word.chars {
+    if char is '০'..='৯' { latin.add_int(Int(char) - Int('০')) } else { latin.push_char(char) }
+  }
+
+  latin.to_int()
 }
 
 pub fn Statement.end(self) {

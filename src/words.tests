@@ -34,3 +34,31 @@ test "every statement that was written is read, with its own words and line" (li
 
   expect statements(text).map(found => (found.line_number, found.words.join(" "))) == written
 }
+
+const bangla_digits: List<Text> = ["০", "১", "২", "৩", "৪", "৫", "৬", "৭", "৮", "৯"]
+
+// Reads one word as a number from 1 up.
+fn number_in(word: Str) -> u32? {
+  var statement = Statement { line_number: 1, words: [word] }
+  statement.number(least: 1) catch _ { return none }
+}
+
+type Digit = Int where 0 <= it <= 9
+
+test "a number is read in either kind of digit, but not in both" (digits: List<(Digit, Bool)>) {
+  latin = digits.map(((digit, _)) => "{digit}").join("")
+  bangla = digits.map(((digit, _)) => bangla_digits[digit]).join("")
+  mixed = digits
+    .map(((digit, is_bangla)) => if is_bangla { bangla_digits[digit] } else { "{digit}" })
+    .join("")
+
+  expect number_in(bangla) == number_in(latin)
+  if mixed != latin and mixed != bangla { expect number_in(mixed) is none }
+}
+
+test "Bangla numbers have the same limits, and other digits are refused" {
+  expect number_in("৪২৯৪৯৬৭২৯৫") == 4_294_967_295
+  expect number_in(each("৩০", "০৩০", "+৩০", "030", "+30")) == 30
+  expect number_in(each("০", "-১", "১.৫", "৪২৯৪৯৬৭২৯৬", "৯".repeat(20), "৩ক")) is none
+  expect number_in(each("३०", "٣٠", "３０", "\u{9e5}", "\u{9f0}")) is none
+}
