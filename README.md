@@ -47,7 +47,7 @@ Each row has its own scale, and the chart needs a terminal about 110 columns wid
 The exit code is 1 for a mistake in a file, 2 for a wrong option or a file that can't be read, and 3 if the output couldn't be written.
 
 ## Describing a river
-Both kinds of file have a statement on each line. A `#` at the start of a word begins a comment, and anywhere else it's an ordinary character. Water is counted in units and time in ticks, as whole numbers up to 4,294,967,295. A number may be written in Bangla digits, as in `bank ৩০`, but can't mix them with 0 to 9. A name is one word, in any language, such as `Sluice#1`. The parts in brackets are optional, and go in the order shown.
+Both kinds of file have a statement on each line. Any kind of space separates words, including a no-break space. A `#` at the start of a word begins a comment, and anywhere else it's an ordinary character. Water is counted in units and time in ticks, as whole numbers up to 4,294,967,295. A number may be written in Bangla digits, as in `bank ৩০`, but can't mix them with 0 to 9. A name is one word, in any language, such as `Sluice#1`. The parts in brackets are optional, and go in the order shown.
 
 | Statement | Meaning |
 |-|-|

@@ -196,11 +196,11 @@ test "a number with a # in it is refused" with scenarios {
   })
 }
 
-test "numbers may be typed in Bangla, and digits in names stay as typed" with scenarios {
+test "Bangla numbers and pasted spaces are read, and digits in names stay as typed" with scenarios {
   river = """
     tray পাহাড়১
-    village Town bank ১০ # low
-    channel পাহাড়১ to Town delay ২ width ৯
+    village\u{a0}Town bank ১০\u{a0}# low
+    channel পাহাড়১ to Town delay ২ width\u{2003}৯
     gauge পাহাড়১
     forecast ৩
     """
@@ -217,7 +217,8 @@ test "numbers may be typed in Bangla, and digits in names stay as typed" with sc
 
   mixed = "script, line 2: expected a whole number from 0 to 4294967295, but found '1৪'"
   with_brook(() => {
-    expect run_on(river, "run ৫\nat ১ rain পাহাড়১ ৬ for 2") == CommandResult { stdout: expected }
+    expect run_on(river, "run ৫\nat ১ rain\u{a0}পাহাড়১ ৬ for 2")
+      == CommandResult { stdout: expected }
     expect run_on(brook, "run 4\nat 1 rain Hills 1৪") == refusal(1, mixed)
     expect run_on(brook, "run ৪\nat ১১ rain Hills ৯").stderr == too_late(2, 11)
   })

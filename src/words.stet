@@ -11,7 +11,7 @@ pub type Statement { pub readonly line_number: Size, words: List<Str>, position:
 pub fn statements(text: Str) -> List<Statement> {
   var found = List<Statement>()
   for index, line in lines(text) {
-    var words = line.words().list()
+    var words = unicode.words(line)
     if words.find_where(word => word.starts_with("#")) is some(comment) { words.truncate(comment) }
     if not words.is_empty() { found.push(Statement { line_number: index + 1, words }) }
   }

@@ -35,6 +35,16 @@ test "every statement that was written is read, with its own words and line" (li
   expect statements(text).map(found => (found.line_number, found.words.join(" "))) == written
 }
 
+test "tabs and Unicode's spaces separate words, and no other character within a line does" {
+  for code in 0..=0x10ffff {
+    char = Char.of(u32(code)) else continue
+    if LineEnd.all.any(end => end.text.chars.has(char)) { continue }
+    is_space = char == '\t' or unicode.category(char) is :space_separator
+    text = "a{char}b{char}#c"
+    expect statements(text)[0].words.join("|") == if is_space { "a|b" } else { text }
+  }
+}
+
 const bangla_digits: List<Text> = ["০", "১", "২", "৩", "৪", "৫", "৬", "৭", "৮", "৯"]
 
 // Reads one word as a number from 1 up.
