@@ -59,6 +59,10 @@ Both kinds of file have a statement on each line. Any kind of space separates wo
 | `gauge NAME` | Shows the controller a place's level, or a gate's opening and handle. |
 | `forecast N` | How many ticks ahead the controller looks. Required. |
 
+**Put a gauge on every gate that visitors may turn.** The controller takes a gate with no gauge to stay as it started. Opening one can then flood a village with its lamp dark, and shutting one can keep a lamp lit for good.
+
+**Nothing limits a river's size, so a huge number isn't refused.** Each tick of delay takes up to 12 bytes, so a delay of a billion can need 12 GB, and the program exits with 102 if memory runs out. Whenever a gauge shows something unexpected, such as rain, the controller copies all the channels and runs its whole forecast again. The example's storm takes about 2 seconds with `forecast 1000000`, and about 3 minutes with `forecast 99999999`.
+
 ## Scripting a visit
 | Statement | Meaning |
 |-|-|
@@ -110,6 +114,7 @@ The proofs hold for every river, and for every run that doesn't stop with a pani
 - That each line after the run's end is reported, on generated scripts.
 - The chart's bars and layout, the messages and the exit codes, by examples.
 - That a tick which surprises no gauge stays quick, however long the delays and the forecast are.
+- That a fork of 50,000 branches stays quick.
 - That a run doesn't panic, on damaged files and with the smallest and largest amounts.
 
 Indexes and sums that the compiler couldn't prove safe are checked at run time.
