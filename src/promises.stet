@@ -34,6 +34,7 @@ pub fn never_peeks(river: River, visit: [Actions], other_visit: [Actions]) -> Bo
 
   var one = Exhibit(river), other = Exhibit(river)
   for tick in 0..min(visit.size, other_visit.size) {
+    // The lamps go by the estimate alone, and the two estimates never part.
     invariant one.controller.estimate == other.controller.estimate
 
     spec before = one.controller.estimate

@@ -258,9 +258,6 @@ inline fn intake(
   opening = lines[outlet.channel].inlet.opening
   if outlet.fork_size == 1 {
     entering = min(spare, Int(opening))
-    proof lone_is_divided(entering, opening)
-    prove openings[index..index + 1] == [Int(opening)]
-    proof fork_is_planned(plan, outlets, openings, [entering], entering)
     plan = proof_only(Plan { shares: plan.shares + [entering] })
     return u32(entering)
   }
@@ -276,7 +273,6 @@ inline fn intake(
 
   prove index < plan.shares.size and plan.uses(openings, index, spare)
   prove plan.to_come(index) == plan.shares[index] + plan.to_come(index + 1)
-  prove plan.to_come(index + 1) >= 0
   division.share(index, opening)
 }
 

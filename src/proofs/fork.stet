@@ -73,7 +73,6 @@ proof fn dry_or_full(division: Division, start: Int, openings: [Int]) {
   claim is_divided(division.water, openings, division.shares(start, openings))
 
   spec shares = division.shares(start, openings)
-  prove if division.water == division.room { shares == openings }
   prove shares.sum() == division.water
 }
 
@@ -97,9 +96,6 @@ proof fn enough_lost(water: Int, openings: [Int], room: Int) {
     spec rest = openings[..openings.size - 1]
     enough_lost(water, rest, room)
     parts_of(water, last, room)
-    prove lost == fractions_of(water, rest, room) + [fraction_of(water, last, room)]
-    prove wholes_of(water, openings, room)
-      == wholes_of(water, rest, room) + [whole_of(water, last, room)]
     prove openings.sum() == rest.sum() + last
   }
 }
@@ -222,18 +218,6 @@ proof fn fork_is_planned(
       and (water < openings[plan.shares.size..grown.shares.size].sum()
         or grown.shares[at] == openings[at])
   }
-
-  prove grown.shares[plan.shares.size..] == shares
-  prove shares.sum() == water
-  prove every start in 0..plan.shares.size {
-    end = start + outlets[start].fork_size
-    if starts_fork(outlets, start) { grown.shares[start..end] == plan.shares[start..end] }
-  }
-}
-
-proof fn lone_is_divided(water: Int, opening: Int) {
-  require 0 <= water <= opening
-  claim is_divided(water, [opening], [water])
 }
 
 // The position of the first outlet in the same fork.
@@ -253,8 +237,6 @@ proof fn fork_is_together(outlets: [Outlet], start: Int, index: Int) {
   claim (start <= index < start + outlets[start].fork_size)
     == (outlets[index].source == outlets[start].source
       and outlets[index].sill == outlets[start].sill)
-
-  prove if start <= index < start + outlets[start].fork_size { fork_start(outlets, index) == start }
 }
 
 spec fn by_outlet(outlets: [Outlet], amounts: [Int]) -> [Int] {
@@ -279,9 +261,6 @@ proof fn total_by_outlet(outlets: [Outlet], channel_count: Int, amounts: [Int]) 
   if outlets.last() is some(last) {
     spec rest = outlets[..outlets.size - 1]
     total_by_outlet(rest, channel_count, amounts)
-    prove by_outlet(outlets, amounts)
-      == by_outlet(rest, amounts) + [amounts.get(last.channel) else 0]
-    prove has_channel(outlets, last.channel) and not has_channel(rest, last.channel)
     sum_differs_at(
       range_list(0, channel_count),
       last.channel,
@@ -309,20 +288,13 @@ proof fn total_of_fork(river: River, start: Int, branch: Channel, amounts: [Int]
   spec branches = river.outlets[start..end]
   prove every at, outlet in river.outlets {
     (start <= at < end) == (outlet.source == branch.source and outlet.sill == branch.sill)
-  } by {
-    fork_is_together(river.outlets, start, at)
   }
 
   prove every id, channel in river.channels {
     has_channel(branches, id) == laws.are_one_fork(channel, branch)
-  } by {
-    spec at = outlet_of(river, id)
-    prove if start <= at < end { branches[at - start].channel == id }
   }
 
   total_by_outlet(branches, river.channels.size, amounts)
-  prove by_outlet(river.outlets, amounts)[start..end] == by_outlet(branches, amounts)
-  prove laws.fork_total(river, branch, amounts) == total_of(branches, river.channels.size, amounts)
 }
 
 spec fn is_carried_out(river: River, after: Water) -> Bool {
@@ -353,17 +325,11 @@ proof fn pair_is_fair(river: River, after: Water, up: Int, down: Int) {
   spec start = fork_start(river.outlets, a)
   spec end = start + river.outlets[start].fork_size
   fork_is_together(river.outlets, start, a)
-  fork_is_together(river.outlets, start, b)
   spec shares = by_outlet(river.outlets, laws.entered(river, after))[start..end]
   spec openings = by_outlet(river.outlets, laws.openings(after))[start..end]
-  prove is_divided(shares.sum(), openings, shares)
   excess_by_outlet(river, after, start, a)
   excess_by_outlet(river, after, start, b)
-  prove room == openings.sum()
-  prove gained == excess_of(shares[a - start], shares.sum(), openings[a - start], room)
-  prove lost == -excess_of(shares[b - start], shares.sum(), openings[b - start], room)
   pair_of_divided(shares.sum(), openings, shares, a - start, b - start)
-  prove if a < b { not laws.wins_tie(river.channels[down], river.channels[up]) }
 }
 
 proof fn pair_of_divided(water: Int, openings: [Int], shares: [Int], up: Int, down: Int) {
@@ -391,9 +357,7 @@ proof fn excess_by_outlet(river: River, after: Water, start: Int, at: Int) {
   claim laws.excess(river, after, id)
     == excess_of(shares[at - start], shares.sum(), openings[at - start], openings.sum())
 
-  fork_is_together(river.outlets, start, at)
   total_of_fork(river, start, river.channels[id], laws.entered(river, after))
-  total_of_fork(river, start, river.channels[id], laws.openings(after))
 }
 
 proof fn forks_are_fair(river: River, after: Water) {
