@@ -12,12 +12,20 @@ None.
 6. The notice reported for a flood is the time that the lamp had really been lit, without a break, when the flood began.
 7. Reordering a river's channel lines never changes a level, a lamp or a notice.
 8. Every branch of a fork gets less than one unit more or less than its exact share.
+9. Replacing each order, where it stands, with `at` lines for its turns changes no level, opening, lamp or notice.
+10. Orders never peek: two visits with the same orders get the same turns from them, and the same lamps, for as long as their gauges have shown the same.
+11. The figure "with no gate turned" is just what the script gives with its orders and gate lines removed, and finding it never disturbs the real run.
 
 ## Other rules that a user would notice
 - Water spends at least one tick in each place, on top of the channels' delays.
 - Floodwater stays in its village until the channels take it away. A place with no channel out keeps all that it gets.
 - A fork carries nothing from one tick to the next, so under a steady trickle a narrow branch may never get a unit.
-- A script's lines may be in any order. Showers that overlap add up, and the last of a gate's settings in one tick wins.
+- A script's lines may be in any order. Showers that overlap add up. Of the lines that set one gate in one tick, the last in the file wins, whether `at` or `when`.
+- An order fires when its condition has held at the end of K ticks running, counting from tick 1, and again only after a break. It sets the handle in the next tick, even if the handle is there already, so firing in the last tick does nothing.
+- `lit` and `dark` need a village, and `above` and `below` need a place with a gauge. A level of exactly L is neither above nor below.
+- An overruled turn is still a turn: its order isn't listed as never having acted, and doesn't try again. It's called overruled even if the winning line set the same number.
+- The report compares the run with no gate turned if the script has an order or any `at … gate` line, even one after the run's end.
+- That comparison counts only the flooded ticks within the run. `saved so far` goes by the lamp in the last tick, so a village is `saved` if its flood was put off beyond what the controller can foresee.
 - Lines after the run's end are reported before the run's output, and not at all if either file has a mistake. A shower that starts in time and outlasts the run isn't reported.
 - The controller knows how each gate starts, and learns of its changes only by its gauge. It assumes that one with no gauge stays as it started.
 - The forecast assumes that no more rain falls, so a long, steady rain lights a lamp only once enough has fallen to flood the village.
