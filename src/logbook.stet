@@ -1,15 +1,18 @@
 // The exact numbers of a run, as CSV with a row for each tick.
 import csv
 import ./exhibit { Exhibit }
+import ./keeper { Keeper }
 import ./river { River }
 import ./script { Script }
 
 // Runs the script, and passes each row to `write` as it's made.
 pub fn run<E>(river: River, script: Script, write: fn([u8]) fails E) {
   write(header(river))
-  var exhibit = Exhibit(river), row = ""
-  script.play((tick, actions) => {
+  var exhibit = Exhibit(river), keeper = Keeper(script.orders), row = ""
+  script.play((tick, edit actions) => {
+    keeper.add_turns(edit actions.turns)
     exhibit.tick(actions)
+    keeper.watch(exhibit.controller)
     row.clear()
     add_row(edit row, tick, river, exhibit)
     write(row)

@@ -341,3 +341,68 @@ test "the smallest and largest numbers run to the end, with the water accounted 
     "{poured} poured in = {stored} stored + {traveling} traveling + {drained} drained away\n"
   )
 }
+
+const beel = """
+  tray Hills
+  pond Beel
+  channel Hills to Beel delay 1 width 4
+  channel Beel to sea delay 1 width 6 gate Drain speed 6
+  gauge Beel
+  forecast 2
+  """
+
+const two_villages = """
+  tray Hills
+  village Upper bank 8
+  village Lower bank 5
+  channel Hills to Upper delay 3 width 6
+  channel Upper to sea delay 1 width 2
+  channel Hills to Lower delay 2 width 6 gate Cut speed 3
+  channel Lower to sea delay 1 width 5
+  gauge Hills
+  gauge Cut
+  forecast 8
+  """
+
+test "orders work a drain by its pond's level, again and again" with scenarios {
+  visit = """
+    run 16
+    when Beel above 8 gate Drain 6
+    when Beel below 8 for 2 gate Drain 0
+    at 1 rain Hills 4 for 16
+    """
+
+  expected = """
+    tick,Hills level,Beel level,Drain opening,poured,stored,traveling,drained
+    1,4,0,0,4,4,0,0
+    2,4,0,0,8,4,4,0
+    3,4,4,0,12,8,4,0
+    4,4,8,0,16,12,4,0
+    5,4,12,0,20,16,4,0
+    6,4,16,0,24,20,4,0
+    7,4,14,6,28,18,10,0
+    8,4,12,6,32,16,10,6
+    9,4,10,6,36,14,10,12
+    10,4,8,6,40,12,10,18
+    11,4,6,6,44,10,10,24
+    12,4,4,6,48,8,10,30
+    13,4,4,6,52,8,8,36
+    14,4,8,0,56,12,4,40
+    15,4,12,0,60,16,4,40
+    16,4,16,0,64,20,4,40
+
+    """
+
+  with_brook(() => {
+    expect run_on(beel, visit) == CommandResult { stdout: expected }
+  })
+}
+
+test "an order that can't be judged is refused, with its line" with scenarios {
+  with_brook(() => {
+    expect run_on(two_villages, "run 9\nwhen Upper above 4 gate Cut 6")
+      == refusal(1, "script, line 2: no place with a gauge is named 'Upper'")
+    expect run_on(beel, "run 9\nat 1 rain Hills 4\nwhen Beel lit gate Drain 6")
+      == refusal(1, "script, line 3: no village is named 'Beel'")
+  })
+}

@@ -3,16 +3,20 @@ import unicode
 import ./chart { Chart }
 import ./chronicle { Chronicle }
 import ./diary { Diary, Flood, Spell }
+import ./keeper { Keeper }
 import ./river { River }
 import ./script { Script }
 import ./water { Water }
 
 // Runs the script, and returns the report.
 pub fn run(river: River, script: Script) -> Text {
-  var chronicle = Chronicle(river), chart = Chart(river, script.ticks)
-  script.play((tick, actions) => {
+  var chronicle = Chronicle(river), keeper = Keeper(script.orders)
+  var chart = Chart(river, script.ticks)
+  script.play((tick, edit actions) => {
+    keeper.add_turns(edit actions.turns)
     chronicle.tick(actions)
     chart.record(river, tick, actions, chronicle.exhibit)
+    keeper.watch(chronicle.exhibit.controller)
   })
 
   sections = [

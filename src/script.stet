@@ -7,10 +7,20 @@ import ./river { ChannelId, PlaceId, Positive, River, find_gate, find_place }
 import ./words { Mistake, Statement }
 
 pub data Rain { tray: PlaceId, amount: u32 }
-pub data Turn { channel: ChannelId, handle: u32 }
+pub data Turn { line_number: Size, channel: ChannelId, handle: u32 }
 
 // What visitors do in one tick.
 pub data Actions { rains: List<Rain> = [], turns: List<Turn> = [] }
+
+// `village` is a position in `River.villages`, and `place` has a gauge.
+pub type Condition =
+  | lit(village: Size)
+  | dark(village: Size)
+  | above(place: PlaceId, level: u32)
+  | below(place: PlaceId, level: u32)
+
+// A standing order makes its turn once its condition has held for this many ticks running.
+pub data Order { condition: Condition, ticks: Positive, turn: Turn }
 
 type Change = shower(rain: Rain, ticks: Positive) | turn(Turn)
 data Event { line_number: Size, tick: Positive, change: Change }
@@ -18,7 +28,8 @@ data Shower { rain: Rain, ticks_left: u32 }
 
 pub type Script {
   pub readonly ticks: Positive,
-  events: List<Event>,  // by tick, and then in the order that they were written
+  pub readonly orders: List<Order>,  // in the order that they were written
+  events: List<Event>,               // by tick, and then in the order that they were written
 }
   claim every later in 0..@events.size {
     every earlier in 0..later { @events[earlier].tick <= @events[later].tick }
@@ -43,12 +54,13 @@ spec fn turns_at(events: [Event], tick: Int) -> [Turn] {
   if event.tick == tick and event.change is :turn(turn) { earlier + [turn] } else { earlier }
 }
 
-// Calls `on_tick` for each tick of the run. The first is tick 1.
-pub fn Script.play<E>(self, on_tick: fn(Size, Actions) fails E) {
+// Calls `on_tick` for each tick of the run, with what the `at` lines do in it. The first is tick 1.
+// The orders' turns depend on the run, so `on_tick` adds those, from a Keeper.
+pub fn Script.play<E>(self, on_tick: fn(Size, edit Actions) fails E) {
   var playhead = Playhead(self)
   for tick in 1..=Int(@ticks) {
     playhead.advance()
-    on_tick(tick, playhead.actions)
+    on_tick(tick, edit playhead.actions)
   }
 }
 
@@ -118,7 +130,8 @@ fn Playhead.advance(edit self) {
 }
 
 pub fn parse(text: Str, river: River) -> Script {
-  var ticks: Positive? = none, events = List<Event>(), statements = words.statements(text)
+  var ticks: Positive? = none, orders = List<Order>(), events = List<Event>()
+  var statements = words.statements(text)
   for edit statement in statements {
     if statement.accept("run") {
       if ticks is not none { fail statement.mistake("there's already a 'run' line") }
@@ -127,15 +140,22 @@ pub fn parse(text: Str, river: River) -> Script {
       tick = statement.number(least: 1)
       change = parse_change(edit statement, river)
       events.push(Event { line_number: statement.line_number, tick, change })
+    } else if statement.accept("when") {
+      orders.push(parse_order(edit statement, river))
     } else {
-      fail statement.expected("run or at")
+      fail statement.expected("run, at or when")
     }
 
     statement.end()
   }
 
   missing = Mistake { line_number: none, message: "the script needs a line such as 'run 60'" }
-  script = Script { ticks: ticks else fail missing, events: events.sorted_by(event => event.tick) }
+  script = Script {
+    ticks: ticks else fail missing,
+    orders,
+    events: events.sorted_by(event => event.tick),
+  }
+
   if script.most_water(river) > Int.max_value() {
     fail Mistake { line_number: none, message: "this run could have too much water to count" }
   }
@@ -159,7 +179,7 @@ fn Script.most_water(self, river: River) -> i128 {
 
 fn parse_change(edit statement: Statement, river: River) -> Change {
   if statement.accept("rain") { return parse_shower(edit statement, river) }
-  if statement.accept("gate") { return parse_turn(edit statement, river) }
+  if statement.accept("gate") { return :turn(parse_turn(edit statement, river)) }
   fail statement.expected("rain or gate")
 }
 
@@ -167,15 +187,54 @@ fn parse_shower(edit statement: Statement, river: River) -> Change {
   name = statement.name()
   if find_place(river.places, name) is some(tray) and river.places[tray].kind is :tray {
     rain = Rain { tray, amount: statement.number() }
-    ticks = if statement.accept("for") { statement.number(least: 1) } else { 1 }
-    return :shower(rain, ticks)
+    return :shower(rain, parse_ticks(edit statement))
   }
 
   fail statement.mistake("no tray is named '{name}'")
 }
 
-fn parse_turn(edit statement: Statement, river: River) -> Change {
+fn parse_ticks(edit statement: Statement) -> Positive {
+  if statement.accept("for") { statement.number(least: 1) } else { 1 }
+}
+
+fn parse_turn(edit statement: Statement, river: River) -> Turn {
   name = statement.name()
   channel = find_gate(river.channels, name) else fail statement.mistake("no gate is named '{name}'")
-  :turn(Turn { channel, handle: statement.number(most: river.channels[channel].width) })
+  handle = statement.number(most: river.channels[channel].width)
+  Turn { line_number: statement.line_number, channel, handle }
+}
+
+fn parse_order(edit statement: Statement, river: River) -> Order {
+  condition = parse_condition(edit statement, river)
+  ticks = parse_ticks(edit statement)
+  statement.keyword("gate")
+  Order { condition, ticks, turn: parse_turn(edit statement, river) }
+}
+
+fn parse_condition(edit statement: Statement, river: River) -> Condition {
+  name = statement.name()
+  if statement.accept("lit") { return :lit(village_named(name, statement, river)) }
+  if statement.accept("dark") { return :dark(village_named(name, statement, river)) }
+  if statement.accept("above") {
+    return :above(gauged_place_named(name, statement, river), statement.number())
+  }
+
+  if statement.accept("below") {
+    return :below(gauged_place_named(name, statement, river), statement.number())
+  }
+
+  fail statement.expected("lit, dark, above or below")
+}
+
+fn village_named(name: Str, statement: Statement, river: River) -> Size {
+  river.villages.find_where(village => river.places[village.place].name == name)
+    else fail statement.mistake("no village is named '{name}'")
+}
+
+fn gauged_place_named(name: Str, statement: Statement, river: River) -> PlaceId {
+  if find_place(river.places, name) is some(place) and river.gauges.has(:level(place)) {
+    return place
+  }
+
+  fail statement.mistake("no place with a gauge is named '{name}'")
 }

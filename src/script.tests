@@ -16,8 +16,8 @@ fn rainfall(text: Str) -> List<Int> {
   played(text).map(actions => actions.rains.sum(rain => Int(rain.amount)))
 }
 
-fn complaint(text: Str) -> Text {
-  _ = parse(text, small_river()) catch mistake { return mistake.message }
+fn complaint(text: Str, river: River = small_river()) -> Text {
+  _ = parse(text, river) catch mistake { return mistake.message }
   "accepted"
 }
 
@@ -44,14 +44,16 @@ test "a visitor's keyboard may type a name differently from the staff's" {
   channel = "channel মেঘাল{staff} to sea delay 1 width 5 gate ন{staff}া"
   river = river_file.parse("tray মেঘাল{staff}\n{channel}\nforecast 5")
   visit = parse("run 1\nat 1 rain মেঘাল{visitor} 7\nat 1 gate ন{visitor}া 5", river)
-  expect visit.events.map(event => event.change)
-    == [:shower(Rain { tray: 0, amount: 7 }, 1), :turn(Turn { channel: 0, handle: 5 })]
+  expect visit.events.map(event => event.change) == [
+    :shower(Rain { tray: 0, amount: 7 }, 1),
+    :turn(Turn { line_number: 3, channel: 0, handle: 5 }),
+  ]
 }
 
 test "mistakes in a script" {
   expect complaint("") == "the script needs a line such as 'run 60'"
   expect complaint("run 1\nrun 2") == "there's already a 'run' line"
-  expect complaint("rain Hills 1") == "expected run or at, but found 'rain'"
+  expect complaint("rain Hills 1") == "expected run, at or when, but found 'rain'"
   expect complaint("at 1 snow") == "expected rain or gate, but found 'snow'"
   expect complaint("at 1 rain Haor 1") == "no tray is named 'Haor'"
   expect complaint("at 1 gate Hills 1") == "no gate is named 'Hills'"
@@ -65,4 +67,65 @@ test "a run whose water wouldn't fit in 63 bits is refused" {
   deluge = "at 1 rain Hills 4294967295 for 4294967295"
   expect complaint("run 4294967295\n{deluge}") == "this run could have too much water to count"
   expect complaint("run 1000000000\n{deluge}") == "accepted"
+}
+
+fn gauged_river() -> River {
+  river_file.parse("""
+    tray Hills
+    village Ghat bank 3
+    village Town bank 3
+    channel Hills to Town delay 1 width 5 gate Sluice
+    gauge Hills
+    gauge Town
+    gauge Sluice
+    forecast 5
+    """)
+}
+
+test "each kind of order is read, anywhere among the lines" {
+  text = """
+    when Town lit gate Sluice 5
+    when Ghat dark for 3 gate Sluice 0
+    run 9
+    when Town above 0 for ১২ gate Sluice 1
+    at 1 rain Hills 1
+    when Hills below 4294967295 gate Sluice 2 # always
+    """
+
+  orders = parse(text, gauged_river()).orders
+  expect orders.map(order => order.condition)
+    == [:lit(1), :dark(0), :above(2, 0), :below(0, 4294967295)]
+  expect orders.map(order => order.ticks) == [1, 3, 12, 1]
+  expect orders.map(order => (order.turn.line_number, order.turn.handle))
+    == [(1, 5), (2, 0), (4, 1), (6, 2)]
+}
+
+fn order_complaint(rest: Str) -> Text { complaint("run 9\nwhen {rest}", gauged_river()) }
+
+test "only a village has a lamp to watch" {
+  name = each("Hills", "Sluice", "sea", "Nowhere")
+  expect order_complaint("{name} {each("lit", "dark")} gate Sluice 1")
+    == "no village is named '{name}'"
+}
+
+test "only a place with a gauge has a level to watch" {
+  name = each("Ghat", "Sluice", "sea", "Nowhere")
+  expect order_complaint("{name} {each("above", "below")} 1 gate Sluice 1")
+    == "no place with a gauge is named '{name}'"
+}
+
+test "other mistakes in an order" {
+  expect order_complaint("") == "expected a name, but the line ends"
+  expect order_complaint("Town wet") == "expected lit, dark, above or below, but found 'wet'"
+  expect order_complaint("Town lit") == "expected 'gate', but the line ends"
+  expect order_complaint("Town lit rain Hills 1") == "expected 'gate', but found 'rain'"
+  expect order_complaint("Town lit gate Hills 1") == "no gate is named 'Hills'"
+  expect order_complaint("Town lit gate Sluice 6")
+    == "expected a whole number from 0 to 5, but found '6'"
+  expect order_complaint("Town lit for 0 gate Sluice 1")
+    == "expected a whole number from 1 to 4294967295, but found '0'"
+  expect order_complaint("Town below gate Sluice 1")
+    == "expected a whole number from 0 to 4294967295, but found 'gate'"
+  expect order_complaint("Town lit gate Sluice 1 for 2")
+    == "expected the end of the line, but found 'for'"
 }
