@@ -1,6 +1,7 @@
 import random
 import ./chronicle { Chronicle }
 import ./diary { Flood }
+import ./keeper { Keeper }
 import ./model { World }
 import ./river_file
 import ./script
@@ -65,8 +66,12 @@ test "with every gauge, a flood is foreseen once it's in range and visitors have
   world.add_every_gauge()
   river = river_file.parse(world.river_text())
   var exhibit = Exhibit(river), last_action = 0, last_dark = List.filled(river.villages.size, 0)
-  script.parse(world.script_text(), river).play((tick, actions) => {
+  visit = script.parse(world.script_text(), river)
+  var keeper = Keeper(visit.orders)
+  visit.play((tick, edit actions) => {
+    keeper.add_turns(edit actions.turns)
     exhibit.tick(actions)
+    keeper.watch(exhibit.controller)
     expect exhibit.controller.estimate == exhibit.water
     if actions != Actions {} { last_action = tick }
     for index, village in river.villages {
@@ -91,9 +96,12 @@ fn with_channels_shuffled(river_text: Str, seed: u64) -> Text {
 // Returns each tick's levels and lamps, and each village's floods with their notice.
 fn seen(river_text: Str, script_text: Str) -> (List<Text>, List<List<Flood>>) {
   river = river_file.parse(river_text)
-  var chronicle = Chronicle(river), ticks = List<Text>()
-  script.parse(script_text, river).play((_, actions) => {
+  visit = script.parse(script_text, river)
+  var chronicle = Chronicle(river), keeper = Keeper(visit.orders), ticks = List<Text>()
+  visit.play((_, edit actions) => {
+    keeper.add_turns(edit actions.turns)
     chronicle.tick(actions)
+    keeper.watch(chronicle.exhibit.controller)
     lit = List.filled_by(river.villages.size, index => chronicle.exhibit.controller.is_lit(index))
     ticks.push("{chronicle.exhibit.water.levels} {lit}")
   })

@@ -19,6 +19,7 @@ fn so_far(event: Event, now: Tick) -> Event? {
     :rain(tick, tray, amount, ticks) if tick <= now =>
       :rain(tick, tray, amount, min(ticks, now - tick + 1))
     :turn(tick, _, _) if tick <= now => event
+    :order(_) => event
     else => none
   }
 }

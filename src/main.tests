@@ -301,7 +301,8 @@ test "bad input is refused, with its place" with scenarios {
 }
 
 test "damaged files are refused or run, and never panic" (position: u16, new_byte: u8?) {
-  var bytes = concat([brook, "|run 9\nat 1 rain Hills 10 for 2\nat 4 gate Drain 4"])
+  orders = "when Town lit for 2 gate Drain 3\nwhen Hills below 5 gate Drain 1"
+  var bytes = concat([brook, "|run 9\nat 1 rain Hills 10 for 2\nat 4 gate Drain 4\n{orders}"])
   index = Int(position) % bytes.size
   if new_byte is some(byte) { bytes[index] = byte } else { _ = bytes.remove(index) }
   text = bytes.utf8_lossy()

@@ -21,9 +21,13 @@ fn Channel.outfall(self) -> Int { min(@source + @drop, place_count) }
 fn Channel.width(self) -> Int { 3 * @size }
 fn Channel.sill(self) -> Int { 4 * (@sill_step / 3) }
 
+type Word = lit | dark | above | below
+pub data Order { word: Word, subject: Place, level: Units, ticks: Few, gate: Units, handle: Units }
+
 pub type Event =
   | rain(tick: Tick, tray: Tray, amount: Units, ticks: Few)
   | turn(tick: Tick, gate: Units, handle: Units)
+  | order(Order)
 
 pub data World {
   // These make sure that most rivers lead somewhere. Each one's source is its position.
@@ -47,6 +51,15 @@ fn World.turn(self, gate: Int, handle: Int) -> (Int, Int)? {
   if gated.is_empty() { return none }
   chosen = gated[gate % gated.size]
   (chosen, min(handle, channels[chosen].width()))
+}
+
+// Returns the place that a generated order watches, out of those that its word is allowed for.
+fn World.subject(self, order: Order) -> Int? {
+  allowed = List.filled_by(place_count, place => place).filter(place => {
+    if order.word is :lit | :dark { place >= first_village } else { @has_gauge[place] }
+  })
+
+  if allowed.is_empty() { none } else { allowed[order.subject % allowed.size] }
 }
 
 pub fn World.add_every_gauge(edit self) {
@@ -82,17 +95,24 @@ pub fn World.river_text(self) -> Text {
 }
 
 pub fn World.script_text(self) -> Text {
-  var text = "run {run_ticks}\n"
-  for event in @events {
-    match event {
-      :rain(tick, tray, amount, ticks) => text.add("at {tick} rain P{tray} {amount} for {ticks}\n")
-      :turn(tick, gate, wanted) => if @turn(gate, wanted) is some((id, handle)) {
-        text.add("at {tick} gate G{id} {handle}\n")
-      }
+  @events.map(event => (@line(event) else "") + "\n").join("") + "run {run_ticks}\n"
+}
+
+// Returns none if the river has no gate or gauge for the event.
+fn World.line(self, event: Event) -> Text? {
+  match event {
+    :rain(tick, tray, amount, ticks) => "at {tick} rain P{tray} {amount} for {ticks}"
+    :turn(tick, gate, wanted) => {
+      (id, handle) = try @turn(gate, wanted)
+      "at {tick} gate G{id} {handle}"
+    }
+    :order(order) => {
+      (id, handle) = try @turn(order.gate, order.handle)
+      level = if order.word is :above | :below { " {order.level}" } else { "" }
+      condition = "P{try @subject(order)} {order.word.name}{level}"
+      "when {condition} for {order.ticks} gate G{id} {handle}"
     }
   }
-
-  text
 }
 
 data Parcel { arrival: Int, outfall: Int, amount: Int }
@@ -148,22 +168,51 @@ fn State.let_out(edit self, channels: [Channel], source: Int, sill: Int) {
   }
 }
 
-// Does what the script says for the state's tick, and returns how much rain fell.
-fn World.act(self, edit real: State) -> Int {
+// Pours what the script says for the state's tick, and returns how much rain fell.
+fn World.pour(self, edit real: State) -> Int {
   var rainfall = 0
   for event in @events {
-    match event {
-      :rain(tick, tray, amount, ticks) => if tick <= real.tick < tick + ticks {
-        real.levels[tray] += amount
-        rainfall += amount
-      }
-      :turn(tick, gate, wanted) => if tick == real.tick and @turn(gate, wanted) is some(turn) {
-        real.handles[turn.0] = turn.1
-      }
+    if event is :rain(tick, tray, amount, ticks) and tick <= real.tick < tick + ticks {
+      real.levels[tray] += amount
+      rainfall += amount
     }
   }
 
   rainfall
+}
+
+data Setting { line_number: Int, gate: Int, handle: Int }
+
+// Returns what the lines set in the tick that follows these frames, from the first line to the
+// last.
+fn World.settings(self, past: [Frame]) -> List<Setting> {
+  var settings = List<Setting>()
+  for index, event in @events {
+    turn = match event {
+      :turn(tick, gate, wanted) if tick == past.size + 1 => @turn(gate, wanted)
+      :order(order) if @fires(order, past) => @turn(order.gate, order.handle)
+      else => none
+    }
+
+    if turn is some((gate, handle)) {
+      settings.push(Setting { line_number: index + 1, gate, handle })
+    }
+  }
+
+  settings
+}
+
+// Looks back from the last frame, at the real levels, for a spell of just the order's length.
+fn World.fires(self, order: Order, past: [Frame]) -> Bool {
+  place = @subject(order) else return false
+  held = past.map(frame => match order.word {
+    :lit => frame.lamps[place - first_village]
+    :dark => not frame.lamps[place - first_village]
+    :above => frame.real.levels[place] > order.level
+    :below => frame.real.levels[place] < order.level
+  })
+
+  (held.reversed().find(false) else held.size) == order.ticks
 }
 
 fn World.read_gauges(self, real: State, edit estimate: State) {
@@ -191,7 +240,7 @@ fn World.is_lit(self, estimate: State, village: Int) -> Bool {
 }
 
 // The table at the end of a tick.
-data Frame { real: State, poured: Int, lamps: List<Bool> }
+data Frame { real: State, poured: Int, lamps: List<Bool>, settings: List<Setting> }
 
 fn World.frames(self) -> List<Frame> {
   channels = @channels()
@@ -203,11 +252,13 @@ fn World.frames(self) -> List<Frame> {
   var frames = List<Frame>(), poured = 0
   for _ in 1..=run_ticks {
     real.flow(channels)
-    poured += @act(edit real)
+    poured += @pour(edit real)
+    settings = @settings(frames)
+    for setting in settings { real.handles[setting.gate] = setting.handle }
     estimate.flow(channels)
     @read_gauges(real, edit estimate)
     lamps = List.filled_by(@banks.size, village => @is_lit(estimate, village))
-    frames.push(Frame { real, poured, lamps })
+    frames.push(Frame { real, poured, lamps, settings })
   }
 
   frames
