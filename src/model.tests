@@ -310,10 +310,39 @@ pub fn World.expected_report(self) -> Report {
     report.ending.add("P{place}  {story(lit, flooded).join("\n    ")}\n")
   }
 
+  orders = @order_lines(frames)
+  if not orders.is_empty() { report.ending.add("\n{orders.join("\n")}\n") }
+
   [poured, stored, traveling, drained] = frames[run_ticks - 1].totals()
   report.ending.add("\nWater: {poured} poured in = {stored} stored + {traveling} traveling")
   report.ending.add(" + {drained} drained away\n")
   report
+}
+
+// Returns the report's lines for the orders' turns, and then for the orders that made none.
+fn World.order_lines(self, frames: [Frame]) -> List<Text> {
+  var lines = List<Text>()
+  for frame in frames {
+    for setting in frame.settings {
+      if @events[setting.line_number - 1] is not :order(_) { continue }
+      line = "line {setting.line_number} set G{setting.gate} to {setting.handle}"
+      rivals = frame.settings.filter(other => {
+        other.gate == setting.gate and other.line_number > setting.line_number
+      })
+
+      fate = rivals.last().map(winner => ", but line {winner.line_number} overruled it") else ""
+      lines.push("tick {frame.real.tick}: {line}{fate}")
+    }
+  }
+
+  for index, event in @events {
+    has_acted = frames.any(frame => frame.settings.any(setting => setting.line_number == index + 1))
+    if event is :order(_) and @line(event) is not none and not has_acted {
+      lines.push("line {index + 1} never acted")
+    }
+  }
+
+  lines
 }
 
 fn mark(is_lit: Bool, is_flooded: Bool) -> Text {

@@ -1,9 +1,11 @@
-// What visitors see after a run: the levels, each village's notice, and where the water went.
+// What visitors see after a run: the levels, each village's notice, what the orders did, and where
+// the water went.
 import unicode
 import ./chart { Chart }
 import ./chronicle { Chronicle }
 import ./diary { Diary, Flood, Spell }
 import ./keeper { Keeper }
+import ./ledger { Ledger }
 import ./river { River }
 import ./script { Script }
 import ./water { Water }
@@ -11,9 +13,10 @@ import ./water { Water }
 // Runs the script, and returns the report.
 pub fn run(river: River, script: Script) -> Text {
   var chronicle = Chronicle(river), keeper = Keeper(script.orders)
-  var chart = Chart(river, script.ticks)
+  var chart = Chart(river, script.ticks), ledger = Ledger(river)
   script.play((tick, edit actions) => {
     keeper.add_turns(edit actions.turns)
+    ledger.record(river, tick, keeper.due, actions.turns)
     chronicle.tick(actions)
     chart.record(river, tick, actions, chronicle.exhibit)
     keeper.watch(chronicle.exhibit.controller)
@@ -22,6 +25,7 @@ pub fn run(river: River, script: Script) -> Text {
   sections = [
     chart.text(river),
     notices(river, chronicle.diaries, script.ticks),
+    ledger.text(script.orders),
     balance(chronicle.exhibit.water),
   ]
 

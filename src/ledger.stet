@@ -1,0 +1,31 @@
+// The report's account of what the standing orders did.
+import ./river { River }
+import ./script { Order, Turn }
+
+pub type Ledger {
+  lines: Text = "",
+  acted: Set<Size> = Set(),  // the line numbers of the orders that have made a turn
+  winners: List<Size>,       // for each channel, the number of the line that last set its gate
+}
+
+pub fn Ledger.new(river: River) -> Ledger {
+  Ledger { winners: List.filled(river.channels.size, Size(0)) }
+}
+
+// `ordered` has the orders' turns in this tick, and `turns` has all of its turns, as they're made.
+pub fn Ledger.record(edit self, river: River, tick: Size, ordered: [Turn], turns: [Turn]) {
+  for turn in turns { @winners[turn.channel] = turn.line_number }
+  for turn in ordered {
+    @acted.add(turn.line_number)
+    gate = river.gate(turn.channel).name
+    @lines.add("tick {tick}: line {turn.line_number} set {gate} to {turn.handle}")
+    winner = @winners[turn.channel]
+    if winner != turn.line_number { @lines.add(", but line {winner} overruled it") }
+    @lines.add("\n")
+  }
+}
+
+pub fn Ledger.text(self, orders: [Order]) -> Text {
+  idle = orders.map(order => order.turn.line_number).filter(number => not @acted.has(number))
+  @lines + idle.map(number => "line {number} never acted\n").join("")
+}
