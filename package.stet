@@ -4,6 +4,7 @@ stet 55 sha384:26ddffcae810c9e652173bd82c143449b901fbec22662ef3d37be99e9c436ea6b
 limits src/main.stet
   may read args
   only src/controller may use src/water.Water.set_level, src/water.Water.set_inlet
-  only src/exhibit may use src/water.Water.pour, src/water.Water.turn_handle
+  only src/exhibit, src/baseline may use src/water.Water.pour
+  only src/exhibit may use src/water.Water.turn_handle
   only src/report, src/logbook may use src/script.Script.play
   only src/chronicle may use src/diary.Diary.record

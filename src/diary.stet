@@ -11,6 +11,7 @@ pub data Warning { spell: Spell, came_true: Bool = false }
 
 pub type Diary {
   now: Size = 0,
+  pub readonly flooded_ticks: Size = 0,
   pub readonly floods: List<Flood> = [],
   pub readonly warnings: List<Warning> = [],
 
@@ -78,6 +79,7 @@ pub fn Diary.record(edit self, is_lit: Bool, is_flooded: Bool) {
   notice: Size? = if is_lit { record_lamp(edit @warnings, @now, is_flooded) } else { none }
   if not is_flooded { return }
 
+  @flooded_ticks += 1
   if @floods.last()?.spell.last == @now - 1 {
     @floods[@floods.size - 1].spell.last = @now
   } else {

@@ -57,6 +57,8 @@ test "the report of the same run" with scenarios {
 
     Town  flooded from tick 4 to 5, with 2 ticks of notice (its lamp lit at tick 2)
 
+    Town was helped: flooded for 2 ticks, against 3 with no gate turned
+
     Water: 10 poured in = 4 stored + 4 traveling + 2 drained away
 
     """
@@ -268,7 +270,13 @@ test "every line is either played or reported, in the file's order" (
 
   options = if is_csv { "--csv" } else { "" }
   with_brook(() => {
-    played = run_on(brook, "{in_time}run {last_tick}", options).stdout
+    var played = run_on(brook, "{in_time}run {last_tick}", options).stdout
+
+    // Any gate line brings the report's comparison, even one that comes too late to play.
+    if lines.any(line => line is :turn(_)) and not in_time.contains("gate") {
+      played = played.replace("Water:", "The gates changed no village's time under water\n\nWater:")
+    }
+
     expect run_on(brook, "{whole}run {last_tick}", options)
       == CommandResult { stdout: played, stderr: reports }
   })
@@ -405,5 +413,172 @@ test "an order that can't be judged is refused, with its line" with scenarios {
       == refusal(1, "script, line 2: no place with a gauge is named 'Upper'")
     expect run_on(beel, "run 9\nat 1 rain Hills 4\nwhen Beel lit gate Drain 6")
       == refusal(1, "script, line 3: no village is named 'Beel'")
+  })
+}
+
+test "the report lists turns, overruled turns and orders that never acted" with scenarios {
+  visit = """
+    run 14
+    at 2 gate Cut 1
+    when Hills above 0 gate Cut 2
+    when Hills above 0 for 2 gate Cut 3
+    when Hills above 5 for 2 gate Cut 4
+    at 3 gate Cut 0
+    at 1 rain Hills 6 for 3
+    when Lower dark for 14 gate Cut 6
+    when Lower lit gate Cut 0
+    """
+
+  expected = """
+    tick            1       10
+    rain on Hills   ▇▇▇             18 in all
+    Hills (g)       ▇▇▇             peak 6
+      gate Cut (g)    ▃             opened 2 of 6
+    Upper               ▆████▇▅▃▁   peak 13, bank 8
+      lamp          ·****!!!!·····
+    Lower               ▂           peak 1, bank 5
+      lamp          ··············
+
+    (g) has a gauge   █ over the bank   * lamp lit   ! flooded   X flooded, lamp dark
+
+    Upper  flooded from tick 6 to 9, with 4 ticks of notice (its lamp lit at tick 2)
+    Lower  stayed dry
+
+    tick 2: line 3 set Cut to 2
+    tick 3: line 4 set Cut to 3, but line 6 overruled it
+    tick 3: line 5 set Cut to 4, but line 6 overruled it
+    line 8 never acted
+    line 9 never acted
+
+    The gates changed no village's time under water
+
+    Water: 18 poured in = 0 stored + 1 traveling + 17 drained away
+
+    """
+
+  with_brook(() => {
+    expect run_on(two_villages, visit, "") == CommandResult { stdout: expected }
+  })
+}
+
+test "an at line's gate can help one village and harm another" with scenarios {
+  visit = """
+    run 16
+    at 1 gate Cut 6
+    at 2 rain Hills 12
+    at 3 rain Hills 6 for 3
+    """
+
+  expected = """
+    tick            1       10
+    rain on Hills    ▇▄▄▄             30 in all
+    Hills (g)        ▇▄▄▄             peak 12
+      gate Cut (g)   ▄▇▇▇▇▇▇▇▇▇▇▇▇▇▇  opened 6 of 6
+    Upper                ▆▇▇█▇▅▃▁     peak 9, bank 8
+      lamp          ····****!·······
+    Lower               █▆▅▅          peak 6, bank 5
+      lamp          ·***!···········
+
+    (g) has a gauge   █ over the bank   * lamp lit   ! flooded   X flooded, lamp dark
+
+    Upper  flooded at tick 9, with 4 ticks of notice (its lamp lit at tick 5)
+    Lower  flooded at tick 5, with 3 ticks of notice (its lamp lit at tick 2)
+
+    Upper was helped: flooded for 1 tick, against 10 with no gate turned
+    Lower was harmed: flooded for 1 tick, against 0 with no gate turned
+
+    Water: 30 poured in = 0 stored + 0 traveling + 30 drained away
+
+    """
+
+  with_brook(() => {
+    expect run_on(two_villages, visit, "") == CommandResult { stdout: expected }
+  })
+}
+
+test "a village whose lamp ends lit is only saved so far" with scenarios {
+  river = """
+    tray Hills
+    village Ghat bank 4
+    channel Hills to Ghat delay 3 width 6 gate Dam speed 6 open 6
+    channel Ghat to sea delay 1 width 2
+    gauge Hills
+    gauge Dam
+    forecast 6
+    """
+
+  visit = """
+    run 8
+    at 2 rain Hills 12
+    when Ghat dark gate Dam 0
+    at 7 gate Dam 6
+    """
+
+  expected = """
+    tick            1
+    rain on Hills    ▇        12 in all
+    Hills (g)        ▇▇▇▇▇▇▄  peak 12
+      gate Dam (g)  ▇▇     ▇  opened 6 of 6
+    Ghat                      peak 0, bank 4
+      lamp          ······**
+
+    (g) has a gauge   █ over the bank   * lamp lit   ! flooded   X flooded, lamp dark
+
+    Ghat  warned from tick 7 to the end, but dry so far
+
+    tick 2: line 3 set Dam to 0
+
+    Ghat was saved so far: flooded for 0 ticks, against 3 with no gate turned
+
+    Water: 12 poured in = 6 stored + 6 traveling + 0 drained away
+
+    """
+
+  with_brook(() => {
+    expect run_on(river, visit, "") == CommandResult { stdout: expected }
+  })
+}
+
+test "the words of an order can all be names" with scenarios {
+  river = """
+    tray when
+    village lit bank ৯
+    channel when to lit delay 2 width 5
+    channel lit to sea delay 1 width 4 gate for speed 2
+    gauge when
+    gauge lit
+    forecast 5
+    """
+
+  visit = """
+    when lit lit for ২ gate for ৪
+    run 10
+    at 1 rain when 5 for 2
+    when lit above ৯ gate for 0 # never
+    """
+
+  expected = """
+    tick          1       10
+    rain on when  ▇▇          10 in all
+    when (g)      ▇▇          peak 5
+    lit (g)          ▄▇▄      peak 8, bank 9
+      lamp        ·***······
+      gate for        ▄▇▇▇▇▇  opened 4 of 4
+
+    (g) has a gauge   █ over the bank   * lamp lit   ! flooded   X flooded, lamp dark
+
+    lit  warned from tick 2 to 4, but dry while it lasted
+
+    tick 4: line 1 set for to 4
+    line 4 never acted
+
+    lit was saved: flooded for 0 ticks, against 6 with no gate turned
+
+    Water: 10 poured in = 0 stored + 0 traveling + 10 drained away
+
+    """
+
+  with_brook(() => {
+    expect run_on(river, visit, "") == CommandResult { stdout: expected }
   })
 }

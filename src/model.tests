@@ -313,6 +313,10 @@ pub fn World.expected_report(self) -> Report {
   orders = @order_lines(frames)
   if not orders.is_empty() { report.ending.add("\n{orders.join("\n")}\n") }
 
+  if @events.any(event => event is not :rain(_, _, _, _) and @line(event) is not none) {
+    report.ending.add("\n{@outcome_lines(frames).join("\n")}\n")
+  }
+
   [poured, stored, traveling, drained] = frames[run_ticks - 1].totals()
   report.ending.add("\nWater: {poured} poured in = {stored} stored + {traveling} traveling")
   report.ending.add(" + {drained} drained away\n")
@@ -343,6 +347,33 @@ fn World.order_lines(self, frames: [Frame]) -> List<Text> {
   }
 
   lines
+}
+
+pub fn World.with_only_rain(self) -> World {
+  World { ..self, events: @events.filter(event => event is :rain(_, _, _, _)) }
+}
+
+// Returns the report's lines that compare these frames with a whole run of the rain alone.
+fn World.outcome_lines(self, frames: [Frame]) -> List<Text> {
+  untouched = @with_only_rain().frames()
+  var lines = List<Text>()
+  for village, bank in @banks {
+    place = first_village + village
+    wet = frames.count(frame => frame.real.levels[place] > bank)
+    wet_untouched = untouched.count(frame => frame.real.levels[place] > bank)
+    word = match ((wet - wet_untouched).sign(), wet, frames[run_ticks - 1].lamps[village]) {
+      (0, _, _) => continue
+      (1, _, _) => "harmed"
+      (_, 0, true) => "saved so far"
+      (_, 0, false) => "saved"
+      else => "helped"
+    }
+
+    figures = "{wet.with_noun("tick", "ticks")}, against {wet_untouched}"
+    lines.push("P{place} was {word}: flooded for {figures} with no gate turned")
+  }
+
+  if lines.is_empty() { ["The gates changed no village's time under water"] } else { lines }
 }
 
 fn mark(is_lit: Bool, is_flooded: Bool) -> Text {

@@ -1,6 +1,7 @@
-// What visitors see after a run: the levels, each village's notice, what the orders did, and where
+// What visitors see after a run: the levels, each village's notice, what the gates did, and where
 // the water went.
 import unicode
+import ./baseline { Baseline }
 import ./chart { Chart }
 import ./chronicle { Chronicle }
 import ./diary { Diary, Flood, Spell }
@@ -12,6 +13,13 @@ import ./water { Water }
 
 // Runs the script, and returns the report.
 pub fn run(river: River, script: Script) -> Text {
+  // This comes first, so that its table is gone before the real one takes up memory.
+  unturned: List<Size>? = if script.has_gate_lines() {
+    flooded_unturned(river, script)
+  } else {
+    none
+  }
+
   var chronicle = Chronicle(river), keeper = Keeper(script.orders)
   var chart = Chart(river, script.ticks), ledger = Ledger(river)
   script.play((tick, edit actions) => {
@@ -26,10 +34,18 @@ pub fn run(river: River, script: Script) -> Text {
     chart.text(river),
     notices(river, chronicle.diaries, script.ticks),
     ledger.text(script.orders),
+    unturned.map(ticks => outcomes(river, chronicle, ticks)) else "",
     balance(chronicle.exhibit.water),
   ]
 
   sections.filter(section => not section.is_empty()).join("\n")
+}
+
+// Returns how many ticks each village is flooded for, if the rain falls and no gate is turned.
+fn flooded_unturned(river: River, script: Script) -> List<Size> {
+  var baseline = Baseline(river)
+  script.play((_, actions) => baseline.tick(river, actions.rains))
+  baseline.flooded_ticks
 }
 
 fn notices(river: River, diaries: [Diary], last_tick: Size) -> Text {
@@ -72,8 +88,39 @@ fn describe_spell(spell: Spell, last_tick: Size) -> Text {
 fn describe_notice(flood: Flood) -> Text {
   ticks = flood.notice else return "no notice (its lamp was dark)"
   if ticks == 0 { return "no notice (its lamp lit as the water came)" }
-  unit = if ticks == 1 { "tick" } else { "ticks" }
-  "{ticks} {unit} of notice (its lamp lit at tick {flood.spell.first - ticks})"
+  "{describe_ticks(ticks)} of notice (its lamp lit at tick {flood.spell.first - ticks})"
+}
+
+fn describe_ticks(ticks: Size) -> Text {
+  if ticks == 1 { "1 tick" } else { "{ticks} ticks" }
+}
+
+// Returns a line for each village whose time under water the gates changed.
+fn outcomes(river: River, chronicle: Chronicle, unturned: [Size]) -> Text {
+  var lines = ""
+  for index, village in river.villages {
+    (ticks, against) = (chronicle.diaries[index].flooded_ticks, unturned[index])
+    if verdict(ticks, against, chronicle.exhibit.controller.is_lit(index)) is some(found) {
+      figures = "flooded for {describe_ticks(ticks)}, against {against} with no gate turned"
+      lines.add("{river.places[village.place].name} was {found.words}: {figures}\n")
+    }
+  }
+
+  if lines.is_empty() { "The gates changed no village's time under water\n" } else { lines }
+}
+
+table Verdict  | words: Str {
+  harmed       | "harmed"
+  helped       | "helped"
+  saved_so_far | "saved so far"
+  saved        | "saved"
+}
+
+fn verdict(flooded_ticks: Size, unturned_ticks: Size, ends_lit: Bool) -> Verdict? {
+  if flooded_ticks == unturned_ticks { return none }
+  if flooded_ticks > unturned_ticks { return :harmed }
+  if flooded_ticks > 0 { return :helped }
+  if ends_lit { :saved_so_far } else { :saved }
 }
 
 fn balance(water: Water) -> Text {

@@ -64,6 +64,11 @@ pub fn Script.play<E>(self, on_tick: fn(Size, edit Actions) fails E) {
   }
 }
 
+// Whether any line is about a gate, even one that never acts.
+pub fn Script.has_gate_lines(self) -> Bool {
+  not @orders.is_empty() or @events.any(event => event.change is :turn(_))
+}
+
 pub data LateLine { line_number: Size, tick: Positive }
 
 // Returns the lines that `play` never reaches, in the order that they were written.
