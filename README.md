@@ -40,6 +40,22 @@ Each row has its own scale, and the chart needs a terminal about 110 columns wid
     tmp/rivergate examples/surma.river examples/early.script
     tmp/rivergate examples/surma.river examples/late.script
 
+Or leave standing orders, so that nobody has to watch the lamp. examples/orders.script is the same storm, with two more lines:
+
+    when Sunamganj lit gate Sluice 30
+    when Sunamganj dark for 24 gate Sluice 0
+
+The first opens the sluice when the lamp lights. The lamp goes dark at once, since the controller sees the handle turn and now expects no flood. So the second waits for the water to pass before it shuts the sluice again. After the notices, the report says what they did:
+
+    tmp/rivergate examples/surma.river examples/orders.script
+
+```text
+tick 8: line 6 set Sluice to 30
+tick 32: line 7 set Sluice to 0
+
+Sunamganj was saved: flooded for 0 ticks, against 13 with no gate turned
+```
+
 `--csv` prints each tick's exact levels, gates, lamps and totals, and `-` reads the script from standard input:
 
     printf 'run 20\nat 1 rain Barak 100\n' | tmp/rivergate examples/surma.river - --csv
@@ -69,13 +85,21 @@ Both kinds of file have a statement on each line. Any kind of space separates wo
 | `run N` | Run from tick 1 to tick N, starting with a dry table. Required. |
 | `at TICK rain TRAY N [for TICKS]` | Pour N on a tray in each of those ticks (default 1). |
 | `at TICK gate NAME N` | Set a gate's handle, from 0 (shut) to its channel's width. The gate starts to move at the next tick. |
+| `when VILLAGE lit [for K] gate NAME N` | A standing order: set the handle once the village's lamp has been lit for K ticks running (default 1). |
+| `when VILLAGE dark [for K] gate NAME N` | The same, once the lamp has been dark. |
+| `when PLACE above L [for K] gate NAME N` | The same, once a place with a gauge has held more than L. |
+| `when PLACE below L [for K] gate NAME N` | The same, once it has held less than L. |
 
 An `at` line whose tick is after the run's last does nothing. The run goes ahead and exits with 0, but each such line is named on standard error:
 
     rivergate: script, line 2: tick 11 is after the run's end, so this line does nothing
 
+Orders are judged at the end of each tick, by the lamps and levels that the CSV shows. One that fires sets the handle in the next tick, just as an `at` line would, so firing in the last tick does nothing. It fires again only after its condition has broken and then held for K more ticks. When several lines set one gate in one tick, the last in the file wins. The forecast knows nothing of orders, and learns of their turns only by the gate's gauge.
+
+The report lists each turn that an order made, with the line that overruled it if one did, and then the orders that never acted. If the script has an order or an `at … gate` line, the report also compares the run with the same rain and every gate left as it started. A village was `harmed` if it was flooded for more ticks, `helped` if for fewer, and `saved` if for none, or `saved so far` if its lamp is lit in the last tick. Only the run's own ticks count, so run on until the water has passed.
+
 ## How it works
-In each tick the gates move, places let water into their channels, water arrives, visitors act, and then the controller reads its gauges.
+In each tick the gates move, places let water into their channels, water arrives, visitors and their orders act, the controller reads its gauges, and then the orders are judged.
 
 Of the channels out of a place, those with the highest sill take their water first. Those at the same sill are a fork. Each branch gets its exact share, in proportion to its opening in that tick, rounded down, and the units left over go one each to the branches that lost the largest fractions. So 7 units at openings of 2, 3 and 5 divide as 1, 2 and 4. In a tie, the branch to the place listed first wins, and the sea comes last. To the same place, the shorter delay wins. The order of the channel lines changes no level, lamp or notice.
 

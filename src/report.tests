@@ -51,11 +51,52 @@ test "a flood of one tick still shows when a column covers many" {
 const surma: Str = embed "../examples/surma.river"
 const early: Str = embed "../examples/early.script"
 const late: Str = embed "../examples/late.script"
+const standing_orders: Str = embed "../examples/orders.script"
 
 test "in the examples, the sluice saves Sunamganj only if it's opened early" {
   expect report(surma, early)
     .contains("Sunamganj  warned from tick 7 to 9, but dry while it lasted\nHabiganj")
   expect report(surma, late).contains("Sunamganj  flooded")
+}
+
+test "in the example of orders, the sluice opens on the lamp, saves Sunamganj and shuts again" {
+  expected = """
+    tick               1       10        20        30        40        50        60
+    rain on Barak       ▇▇▇▇▇▇▇▇                                                     360 in all
+    Barak (g)           ▃▃▄▅▅▆▇▇▆▅▃▂                                                 peak 150
+    Sylhet                     ▄▅▅▆▇▇███████▆▃                                       peak 96, bank 60
+      lamp             ·····*********!!!!!!!·······································
+    rain on Meghalaya      ▇▇▇▇▇▇                                                    480 in all
+    Meghalaya (g)          ▂▃▄▅▆▇▆▅▄▃▂▁                                              peak 280
+    Chhatak                        ▅▇▇▇▇▇▇▇▇▇▇▇▃▃▃▃                                  peak 64
+      gate Sluice (g)          ▁▁▂▂▃▃▄▄▅▅▆▆▇▇▇▇▇▇▇▇▇▇▇▇▇▇▆▆▅▅▄▄▃▃▂▂▁▁                opened 30 of 30
+    Haor                              ▁▁▂▂▃▃▄▅▅▆▆▇▇▇▇▇▇▇▇▇▇▇▇▆▆▆▆▆▆▆▅▅▅▅▅▅▅▅▄▄▄▄▄▄▄  peak 207
+    Sunamganj                            ▃▄▄▅▅▅▅▆▆▆▆▆▄▂▂▂                            peak 80, bank 110
+      lamp             ······*·····················································
+    rain on Tripura           ▇▇▇▇                                                   160 in all
+    Tripura                   ▃▅▆▇▆▅▃▂                                               peak 100
+    Habiganj (g)                       ▅▇█████████▇▄▁                                peak 76, bank 30
+      lamp             ··················!!!!!!!!!·································
+    Bhairab                                    ▁▁▁▃▄▄▄▅▅▆▆▆▇▇▇▆▅▄▂▁▁▁▁▁▁▁▁▁▁▁▁▁▁▁▁▁  peak 110, bank 120
+      lamp             ····························································
+
+    (g) has a gauge   █ over the bank   * lamp lit   ! flooded   X flooded, lamp dark
+
+    Sylhet     flooded from tick 15 to 21, with 9 ticks of notice (its lamp lit at tick 6)
+    Sunamganj  warned at tick 7, but dry while it lasted
+    Habiganj   flooded from tick 19 to 27, with no notice (its lamp lit as the water came)
+    Bhairab    stayed dry
+
+    tick 8: line 6 set Sluice to 30
+    tick 32: line 7 set Sluice to 0
+
+    Sunamganj was saved: flooded for 0 ticks, against 13 with no gate turned
+
+    Water: 1000 poured in = 104 stored + 39 traveling + 857 drained away
+
+    """
+
+  expect report(surma, standing_orders) == expected
 }
 
 test "a notice is written like the report's other numbers" {
