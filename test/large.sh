@@ -62,3 +62,34 @@ awk 'BEGIN { print "run 1"; for (i = 200000; i >= 1; i--) print "at", i, "rain H
 expect_balanced 1 1
 [ "$(grep -c "after the run's end" err)" = 199999 ]
 tail -n 1 err | grep -q '^rivergate: script, line 200000: tick 2 is'
+
+# A million ticks of orders that keep undoing each other, so that no forecast lasts for long. From
+# tick 4, Town is flooded for three ticks in every five.
+cat > river <<'END'
+tray Hills
+village Town bank 6
+channel Hills to Town delay 1 width 4
+channel Town to sea delay 1 width 8 gate Drain speed 8
+gauge Hills
+gauge Town
+gauge Drain
+forecast 20
+END
+cat > script <<'END'
+run 1000000
+at 1 rain Hills 4 for 1000000
+when Town above 4 gate Drain 8
+when Town below 5 gate Drain 0
+when Town dark for 1000000 gate Drain 1
+END
+timeout 30 "$PROGRAM" river script > out || { echo "a million ticks of orders didn't finish"; exit 1; }
+[ "$(grep -c 'set Drain to' out)" = 400000 ]
+grep -qx 'line 5 never acted' out
+grep -qx 'Town was helped: flooded for 599999 ticks, against 999997 with no gate turned' out
+timeout 30 "$PROGRAM" river script --csv > out || { echo "their CSV didn't finish"; exit 1; }
+expect_balanced 1000000 4000000
+
+# A great many orders that fire in one tick. Comparing each with every other would take minutes.
+awk 'BEGIN { print "run 2"; for (i = 1; i <= 300000; i++) print "when Town dark gate Drain", i % 9 }' > script
+timeout 30 "$PROGRAM" river script > out || { echo "a crowd of orders didn't finish"; exit 1; }
+[ "$(grep -c 'but line 300001 overruled it$' out)" = 299999 ]
