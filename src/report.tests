@@ -1,3 +1,4 @@
+import ./logbook
 import ./model { World }
 import ./river_file
 
@@ -31,6 +32,40 @@ test "the report's lamps, peaks, notices and totals match the plain model" (worl
   expect ending == expected.ending
   expect after_each(chart, "  lamp") == expected.lamps
   expect after_each(chart, "  peak") == expected.peaks
+}
+
+// Puts `at` lines in the place of each order, for the turns that the report says that it made.
+fn with_orders_written_out(script_text: Str, report_text: Str) -> Text {
+  var text = ""
+  for index, line in script_text.lines() {
+    if not line.starts_with("when") { text.add("{line}\n") }
+    for entry in report_text.lines() {
+      if entry.cut(',').0.split(' ').list()
+            is ["tick", tick, "line", number, "set", gate, "to", handle]
+          and number.to_int() == index + 1 {
+        text.add("at {tick.trim_suffix(":")} gate {gate} {handle}\n")
+      }
+    }
+  }
+
+  text
+}
+
+// Returns the CSV, and the report's chart and notices.
+fn all_but_the_gates_sections(river_text: Str, script_text: Str) -> Text {
+  river = river_file.parse(river_text)
+  var shown = ""
+  logbook.run(river, script.parse(script_text, river), row => shown.add(row.utf8_lossy()))
+  shown + report(river_text, script_text).split_text("\n\n").list()[..3].join("\n\n")
+}
+
+test "writing the orders' turns as at lines changes no level, opening, lamp or notice" (
+  world: World,
+) {
+  (river, ordered) = (world.river_text(), world.script_text())
+  written_out = with_orders_written_out(ordered, report(river, ordered))
+  expect all_but_the_gates_sections(river, written_out)
+    == all_but_the_gates_sections(river, ordered)
 }
 
 test "a flood of one tick still shows when a column covers many" {
