@@ -14,7 +14,7 @@ pub fn Keeper.new(orders: [Order]) -> Keeper {
 }
 
 // Judges the conditions at the end of a tick, to find the turns that are due in the next.
-pub fn Keeper.watch(edit self, controller: Controller) {
+pub inline fn Keeper.watch(edit self, controller: Controller) {
   @due.clear()
   for index, order in @orders {
     edit streak = @streaks[index]

@@ -5,7 +5,7 @@ import ./script { Order, Turn }
 pub type Ledger {
   lines: Text = "",
   acted: Set<Size> = Set(),  // the line numbers of the orders that have made a turn
-  winners: List<Size>,       // for each channel, the number of the line that last set its gate
+  winners: List<Size>,       // for each channel, the line that won when an order last set it
 }
 
 pub fn Ledger.new(river: River) -> Ledger {
@@ -14,6 +14,7 @@ pub fn Ledger.new(river: River) -> Ledger {
 
 // `ordered` has the orders' turns in this tick, and `turns` has all of its turns, as they're made.
 pub fn Ledger.record(edit self, river: River, tick: Size, ordered: [Turn], turns: [Turn]) {
+  if ordered.is_empty() { return }
   for turn in turns { @winners[turn.channel] = turn.line_number }
   for turn in ordered {
     @acted.add(turn.line_number)

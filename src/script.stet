@@ -93,7 +93,7 @@ type Playhead {
 
 fn Playhead.new(script: Script) -> Playhead { Playhead { script } }
 
-fn Playhead.advance(edit self) {
+inline fn Playhead.advance(edit self) {
   claim @tick == old @tick + 1 and identical(@script, old @script)
 
   // A tick gets just the rain and the turns that the script has for it.
