@@ -2,32 +2,96 @@
 // never the real water, so it knows no more than the gauges have shown.
 import ./controller { Controller }
 import ./script { Condition, Order, Turn }
+import ./water { Water }
 
-pub type Keeper {
-  orders: [Order],
-  streaks: List<Size>,                // how long each order's condition has held, unbroken
-  pub readonly due: List<Turn> = [],  // the turns of the orders that have just fired
+// For how many ticks running a condition has held.
+pub type Streak {
+  ticks: Size = 0,
+  pub readonly held: ProofOnly<List<Bool>> = proof_only([]),  // an item for each tick so far
+}
+  claim has_just_held(@held, @ticks)
+
+// Whether a condition has held for the last `ticks` ticks, and didn't hold in the one before them.
+spec fn has_just_held(held: [Bool], ticks: Int) -> Bool {
+  start = held.size - ticks
+  0 <= start <= held.size
+    and every index in start..held.size { held[index] }
+    and (start == 0 or not held[start - 1])
 }
 
+fn Streak.record(edit self, is_held: Bool) {
+  claim @held == old @held + [is_held]
+
+  @held = proof_only(@held + [is_held])
+  @ticks = if is_held { @ticks + 1 } else { 0 }
+}
+
+pub type Keeper {
+  pub readonly orders: [Order],
+  pub readonly streaks: List<Streak>,  // one for each order
+  pub readonly due: List<Turn> = [],   // the turns of the orders that have just fired
+}
+  claim @streaks.size == @orders.size
+
 pub fn Keeper.new(orders: [Order]) -> Keeper {
-  Keeper { orders, streaks: List.filled(orders.size, Size(0)) }
+  claim result.orders == orders and result.due.is_empty()
+  claim every streak in result.streaks { streak.held.is_empty() }
+
+  Keeper { orders, streaks: List.filled(orders.size, Streak {}) }
 }
 
 // Judges the conditions at the end of a tick, to find the turns that are due in the next.
 pub inline fn Keeper.watch(edit self, controller: Controller) {
+  claim @orders == old @orders
+  claim every index, order in @orders {
+    @streaks[index].held
+      == (old @streaks)[index].held + [is_met(order.condition, controller, controller.estimate)]
+  }
+
+  // An order fires when its condition has held for just its number of ticks, and at no other time.
+  claim @due == fired(@orders, @streaks)
+
+  for index, order in @orders { @streaks[index].record(holds(order.condition, controller)) }
+
   @due.clear()
   for index, order in @orders {
-    edit streak = @streaks[index]
-    streak = if holds(order.condition, controller) { streak + 1 } else { 0 }
-    if streak == order.ticks { @due.push(order.turn) }
+    invariant @due == fired(@orders[..index], @streaks)
+
+    if @streaks[index].ticks == order.ticks { @due.push(order.turn) }
   }
+}
+
+spec fn fired(orders: [Order], streaks: [Streak]) -> [Turn] {
+  order = orders.last() else return []
+  earlier = fired(orders[..orders.size - 1], streaks)
+  streak = streaks.get(orders.size - 1) else return earlier
+  if has_just_held(streak.held, order.ticks) { earlier + [order.turn] } else { earlier }
 }
 
 // Adds the turns that are due to a tick's others, each where its line stands in the file.
 pub fn Keeper.add_turns(self, edit turns: List<Turn>) {
+  claim is_permutation(turns, old turns + @due)
+  claim if are_by_line(old turns) { are_by_line(turns) }
+
   if @due.is_empty() { return }
   turns.extend(@due)
   turns.sort_by(turn => turn.line_number)
+}
+
+pub spec fn are_by_line(turns: [Turn]) -> Bool {
+  every later in 0..turns.size {
+    every earlier in 0..later { turns[earlier].line_number <= turns[later].line_number }
+  }
+}
+
+// Whether a condition is true of the controller's lamps and this water's levels.
+pub spec fn is_met(condition: Condition, controller: Controller, water: Water) -> Bool {
+  match condition {
+    :lit(village) => controller.is_lit(village)
+    :dark(village) => not controller.is_lit(village)
+    :above(place, limit) => water.levels.get(place) is some(level) and level > limit
+    :below(place, limit) => water.levels.get(place) is some(level) and level < limit
+  }
 }
 
 // Where there's a gauge, the controller's estimate is the real level.
