@@ -118,7 +118,7 @@ spec fn has_turned(turns: [Turn], before: Water, after: Water) -> Bool {
 }
 
 // The last turn of a handle wins.
-spec fn handle_after(turns: [Turn], channel: Int, handle: u32) -> u32 {
+pub spec fn handle_after(turns: [Turn], channel: Int, handle: u32) -> u32 {
   claim result == handle or turns.any(turn => turn.channel == channel)
 
   last = turns.last() else return handle

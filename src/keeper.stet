@@ -1,6 +1,8 @@
 // The gatekeeper, who carries out a script's standing orders. It's shown only the controller, and
 // never the real water, so it knows no more than the gauges have shown.
 import ./controller { Controller }
+import ./forecast { floods_after }
+import ./river { River }
 import ./script { Condition, Order, Turn }
 import ./water { Water }
 
@@ -68,6 +70,13 @@ spec fn fired(orders: [Order], streaks: [Streak]) -> [Turn] {
   if has_just_held(streak.held, order.ticks) { earlier + [order.turn] } else { earlier }
 }
 
+pub proof fn same_turns(orders: [Order], a: [Streak], b: [Streak]) {
+  require a.size == b.size, every index, streak in a { streak.held == b[index].held }
+  claim fired(orders, a) == fired(orders, b)
+
+  if not orders.is_empty() { same_turns(orders[..orders.size - 1], a, b) }
+}
+
 // Adds the turns that are due to a tick's others, each where its line stands in the file.
 pub fn Keeper.add_turns(self, edit turns: List<Turn>) {
   claim is_permutation(turns, old turns + @due)
@@ -87,11 +96,17 @@ pub spec fn are_by_line(turns: [Turn]) -> Bool {
 // Whether a condition is true of the controller's lamps and this water's levels.
 pub spec fn is_met(condition: Condition, controller: Controller, water: Water) -> Bool {
   match condition {
-    :lit(village) => controller.is_lit(village)
-    :dark(village) => not controller.is_lit(village)
+    :lit(village) => is_warned(controller.river, controller.estimate, village)
+    :dark(village) => not is_warned(controller.river, controller.estimate, village)
     :above(place, limit) => water.levels.get(place) is some(level) and level > limit
     :below(place, limit) => water.levels.get(place) is some(level) and level < limit
   }
+}
+
+// This is just when `Controller.is_lit` is proved to be true.
+spec fn is_warned(river: River, estimate: Water, index: Int) -> Bool {
+  river.villages.get(index) is some(village)
+    and any ticks in 0..=Int(river.horizon) { floods_after(river, estimate, village, ticks) }
 }
 
 // Where there's a gauge, the controller's estimate is the real level.

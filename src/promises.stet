@@ -3,11 +3,12 @@
 // what they do in each tick.
 part proofs/promises
 
-import ./exhibit { Exhibit, has_acted }
+import ./exhibit { Exhibit, handle_after, has_acted }
 import ./forecast { after_tick, floods_after, left_alone }
 import ./gauges { Reading, is_estimate, is_true_reading }
+import ./keeper { Keeper, are_by_line, is_met, same_turns }
 import ./river { ChannelId, Gauge, River }
-import ./script { Actions }
+import ./script { Actions, Order, Turn }
 import ./water { Water }
 
 // The water that has just entered a channel is the batch that leaves it exactly `delay` ticks
@@ -55,6 +56,104 @@ pub fn never_peeks(river: River, visit: [Actions], other_visit: [Actions]) -> Bo
   }
 
   true
+}
+
+// The same goes for two visits with the same orders, and they get the same turns from them too.
+pub fn orders_never_peek(
+  river: River,
+  orders: [Order],
+  visit: [Actions],
+  other_visit: [Actions],
+) -> Bool {
+  claim result
+
+  var one = Exhibit(river), other = Exhibit(river)
+  var one_keeper = Keeper(orders), other_keeper = Keeper(orders)
+  for tick in 0..min(visit.size, other_visit.size) {
+    invariant one.controller.estimate == other.controller.estimate
+    invariant one_keeper.orders == orders and other_keeper.orders == orders
+    invariant every index in 0..orders.size {
+      one_keeper.streaks[index].held == other_keeper.streaks[index].held
+    }
+
+    spec before = one.controller.estimate
+    tick_with_orders(edit one, edit one_keeper, visit[tick])
+    tick_with_orders(edit other, edit other_keeper, other_visit[tick])
+    shown = readings(one)
+    if shown != readings(other) { return true }
+
+    spec expected = after_tick(river, before) else before
+    proof same_at_gauges(river.gauges, shown, one.water, other.water)
+    proof same_estimate(
+      river, expected, one.water, other.water, one.controller.estimate, other.controller.estimate,
+    )
+    for village in 0..river.villages.size {
+      if one.controller.is_lit(village) != other.controller.is_lit(village) { return false }
+    }
+
+    prove every order in orders {
+      is_met(order.condition, one.controller, one.controller.estimate)
+        == is_met(order.condition, other.controller, other.controller.estimate)
+    }
+
+    proof same_turns(orders, one_keeper.streaks, other_keeper.streaks)
+    if one_keeper.due != other_keeper.due { return false }
+  }
+
+  true
+}
+
+// One tick, as the report and the CSV run it.
+fn tick_with_orders(edit exhibit: Exhibit, edit keeper: Keeper, take actions: Actions) {
+  // Though the keeper can't see the real water, an order on a gauge goes by the real level.
+  claim every index, order in keeper.orders {
+    can_see = match order.condition {
+      :lit(_) | :dark(_) => true
+      :above(place, _) | :below(place, _) => exhibit.controller.river.gauges.has(:level(place))
+    }
+
+    if can_see {
+      keeper.streaks[index].held.last()
+        == is_met(order.condition, exhibit.controller, exhibit.water)
+    }
+  }
+
+  // Of all the lines that set a gate, whether `at` or `when`, the last in the file wins.
+  spec turns = old actions.turns + old keeper.due
+  claim if are_by_line(old actions.turns) {
+    every turn in turns {
+      if is_last(turn, turns) and exhibit.water.inlets().get(turn.channel) is some(inlet) {
+        inlet.handle == turn.handle
+      }
+    }
+  }
+
+  // Each order is judged once, by the controller alone.
+  claim keeper.orders == old keeper.orders and every index, order in keeper.orders {
+    keeper.streaks[index].held
+      == (old keeper.streaks)[index].held
+        + [is_met(order.condition, exhibit.controller, exhibit.controller.estimate)]
+  }
+
+  keeper.add_turns(edit actions.turns)
+  prove every turn in turns {
+    if are_by_line(actions.turns) and is_last(turn, turns) {
+      every handle: u32 {
+        handle_after(actions.turns, turn.channel, handle) == turn.handle
+      }
+    }
+  } by {
+    last_line_wins(actions.turns, turn)
+  }
+
+  exhibit.tick(actions)
+  keeper.watch(exhibit.controller)
+}
+
+spec fn is_last(turn: Turn, turns: [Turn]) -> Bool {
+  every other in turns {
+    other == turn or other.channel != turn.channel or other.line_number < turn.line_number
+  }
 }
 
 // If there's a gauge on every tray and gate that visitors use, no flood is missed and no alarm is
