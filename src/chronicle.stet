@@ -1,6 +1,7 @@
 // An exhibit with a diary for each village. They only move on together, so no diary misses a tick.
 import ./diary { Diary }
-import ./exhibit { Exhibit }
+import ./exhibit { Exhibit, has_acted }
+import ./forecast { after_tick }
 import ./river { River }
 import ./script { Actions }
 
@@ -16,6 +17,8 @@ pub fn Chronicle.new(river: River) -> Chronicle {
 pub fn Chronicle.tick(edit self, actions: Actions) {
   claim Exhibit.tick.calls.size == 1
   claim before Exhibit.tick(_, given) { given == actions }
+  claim after_tick(old @exhibit.controller.river, old @exhibit.water) is some(flowed)
+    and has_acted(actions, flowed, @exhibit.water)
 
   // Each diary is told of its own village's lamp, and of the real water there.
   claim @diaries.size == old @diaries.size

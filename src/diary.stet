@@ -20,6 +20,7 @@ pub type Diary {
   pub readonly flooded: ProofOnly<List<Bool>> = proof_only([]),
 }
   claim @lit.size == @now and @flooded.size == @now
+  claim @flooded_ticks == @flooded.count(is_flooded => is_flooded)
 
   // No flood or warning is left out, made up or split in two.
   claim are_all_spells(@floods.map(flood => flood.spell), @flooded)

@@ -101,7 +101,7 @@ pub spec fn has_acted(actions: Actions, before: Water, after: Water) -> Bool {
 }
 
 // Each place gains just the rain that fell on it.
-spec fn has_rained(rains: [Rain], before: Water, after: Water) -> Bool {
+pub spec fn has_rained(rains: [Rain], before: Water, after: Water) -> Bool {
   after.levels.size == before.levels.size and every place, level in after.levels {
     level
       == before.levels[place]

@@ -3,12 +3,14 @@
 // what they do in each tick.
 part proofs/promises
 
-import ./exhibit { Exhibit, handle_after, has_acted }
+import ./baseline { Baseline }
+import ./chronicle { Chronicle }
+import ./exhibit { Exhibit, handle_after, has_acted, has_rained }
 import ./forecast { after_tick, floods_after, left_alone }
 import ./gauges { Reading, is_estimate, is_true_reading }
 import ./keeper { Keeper, are_by_line, is_met, same_turns }
 import ./river { ChannelId, Gauge, River }
-import ./script { Actions, Order, Turn }
+import ./script { Actions, Order, Rain, Turn }
 import ./water { Water }
 
 // The water that has just entered a channel is the batch that leaves it exactly `delay` ticks
@@ -191,6 +193,28 @@ pub fn foresees_floods(river: River, visit: [Actions], village: Size) -> Bool {
   }
 
   exhibit.controller.is_lit(village) == will_flood
+}
+
+// The figure with no gate turned is just what a real run gives, with the same rain and no turns.
+pub fn baseline_is_the_rain_alone(river: River, visit: [Actions], village: Size) -> Bool {
+  require village < river.villages.size
+  claim result
+
+  var baseline = Baseline(river), chronicle = Chronicle(river)
+  for actions in visit {
+    invariant identical(chronicle.exhibit.controller.river, river)
+    invariant baseline.water == chronicle.exhibit.water
+    invariant baseline.flooded_ticks.get(village) == chronicle.diaries[village].flooded_ticks
+
+    spec before = baseline.water
+    baseline.tick(river, actions.rains)
+    chronicle.tick(Actions { rains: actions.rains })
+    spec flowed = after_tick(river, before) else before
+    proof same_rain(actions.rains, flowed, baseline.water, chronicle.exhibit.water)
+    proof water.equal_by_parts(baseline.water, chronicle.exhibit.water)
+  }
+
+  baseline.flooded_ticks[village] == chronicle.diaries[village].flooded_ticks
 }
 
 fn is_gauged(river: River, actions: Actions) -> Bool {

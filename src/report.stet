@@ -117,6 +117,15 @@ table Verdict  | words: Str {
 }
 
 fn verdict(flooded_ticks: Size, unturned_ticks: Size, ends_lit: Bool) -> Verdict? {
+  // No harm goes untold, and the gates get no credit that they didn't earn.
+  claim (result == :harmed) == (flooded_ticks > unturned_ticks)
+  claim (result == :helped) == (0 < flooded_ticks < unturned_ticks)
+  claim (result == :saved or result == :saved_so_far) == (0 == flooded_ticks < unturned_ticks)
+
+  // A village isn't called safe while its lamp still warns it.
+  claim if result == :saved { not ends_lit }
+  claim if result == :saved_so_far { ends_lit }
+
   if flooded_ticks == unturned_ticks { return none }
   if flooded_ticks > unturned_ticks { return :harmed }
   if flooded_ticks > 0 { return :helped }
