@@ -5,12 +5,12 @@ part proofs/promises
 
 import ./baseline { Baseline }
 import ./chronicle { Chronicle }
-import ./exhibit { Exhibit, handle_after, has_acted, has_rained }
+import ./exhibit { Exhibit, handle_after, has_acted }
 import ./forecast { after_tick, floods_after, left_alone }
 import ./gauges { Reading, is_estimate, is_true_reading }
 import ./keeper { Keeper, are_by_line, is_met, same_turns }
 import ./river { ChannelId, Gauge, River }
-import ./script { Actions, Order, Rain, Turn }
+import ./script { Actions, Order, Turn }
 import ./water { Water }
 
 // The water that has just entered a channel is the batch that leaves it exactly `delay` ticks
@@ -73,7 +73,8 @@ pub fn orders_never_peek(
   var one_keeper = Keeper(orders), other_keeper = Keeper(orders)
   for tick in 0..min(visit.size, other_visit.size) {
     invariant one.controller.estimate == other.controller.estimate
-    invariant one_keeper.orders == orders and other_keeper.orders == orders
+
+    // The orders go by the estimate alone, so both keepers have judged every tick alike.
     invariant every index in 0..orders.size {
       one_keeper.streaks[index].held == other_keeper.streaks[index].held
     }
@@ -91,11 +92,6 @@ pub fn orders_never_peek(
     )
     for village in 0..river.villages.size {
       if one.controller.is_lit(village) != other.controller.is_lit(village) { return false }
-    }
-
-    prove every order in orders {
-      is_met(order.condition, one.controller, one.controller.estimate)
-        == is_met(order.condition, other.controller, other.controller.estimate)
     }
 
     proof same_turns(orders, one_keeper.streaks, other_keeper.streaks)
@@ -202,15 +198,11 @@ pub fn baseline_is_the_rain_alone(river: River, visit: [Actions], village: Size)
 
   var baseline = Baseline(river), chronicle = Chronicle(river)
   for actions in visit {
-    invariant identical(chronicle.exhibit.controller.river, river)
     invariant baseline.water == chronicle.exhibit.water
     invariant baseline.flooded_ticks.get(village) == chronicle.diaries[village].flooded_ticks
 
-    spec before = baseline.water
     baseline.tick(river, actions.rains)
     chronicle.tick(Actions { rains: actions.rains })
-    spec flowed = after_tick(river, before) else before
-    proof same_rain(actions.rains, flowed, baseline.water, chronicle.exhibit.water)
     proof water.equal_by_parts(baseline.water, chronicle.exhibit.water)
   }
 

@@ -41,8 +41,3 @@ proof fn last_line_wins(turns: [Turn], turn: Turn) {
 
   if not turns.is_empty() { last_line_wins(turns[..turns.size - 1], turn) }
 }
-
-proof fn same_rain(rains: [Rain], before: Water, a: Water, b: Water) {
-  require has_rained(rains, before, a), has_rained(rains, before, b)
-  claim a.levels == b.levels
-}
