@@ -103,7 +103,7 @@ In each tick the gates move, places let water into their channels, water arrives
 
 Of the channels out of a place, those with the highest sill take their water first. Those at the same sill are a fork. Each branch gets its exact share, in proportion to its opening in that tick, rounded down, and the units left over go one each to the branches that lost the largest fractions. So 7 units at openings of 2, 3 and 5 divide as 1, 2 and 4. In a tie, the branch to the place listed first wins, and the sea comes last. To the same place, the shorter delay wins. The order of the channel lines changes no level, lamp or notice.
 
-The controller keeps its own estimate of the river, and corrects it wherever it has a gauge. Its forecast is a copy of that estimate, run ahead with no more rain. All the delay lines are rings in one flat list, and the layout is shared, so a copy is three block moves: about 600 bytes for the example. When the gauges show just what was expected, nothing is copied, and the last forecast is extended by one tick. A million ticks of the example take under half a second with occasional storms, and about 2 seconds in constant rain.
+The controller keeps its own estimate of the river, and corrects it wherever it has a gauge. Its forecast is a copy of that estimate, run ahead with no more rain. All the delay lines are rings in one flat list, and the layout is shared, so a copy is three block moves: about 600 bytes for the example. When the gauges show just what was expected, nothing is copied, and the last forecast is extended by one tick. A million ticks of the example take under half a second with occasional storms, and about 2 seconds in constant rain. A few orders add little to that, though each turn that changes a gauged handle means a new forecast. To find the figure with no gate turned, the report first runs the rain alone on a second table, which has no controller. That adds up to about a third to its time.
 
 ## What's proved and what's tested
 The proofs hold for every river, and for every run that doesn't stop with a panic. They begin once the two files have been read, and end before anything is printed.
@@ -127,18 +127,26 @@ The proofs hold for every river, and for every run that doesn't stop with a pani
 - Each village's diary has every flood and every warning, once and in order. A warning counts as having come true exactly when there was a flood while it was lit.
 - A flood's notice is exactly how long that village's lamp had been lit, without a break, when the real water rose above its bank. Putting the diary into words is only tested.
 
+**The orders, and what they achieved:**
+- An order fires exactly when its condition has held for K ticks running, and didn't hold in the tick before those. The condition goes by the lamp, or by the real level of a place with a gauge.
+- The next tick gets each of those turns once, and loses none of its own. Of the lines that set one gate in it, the last in the file wins. That the tick's `at` lines arrive in the file's order is only tested.
+- Orders never peek. Any two visits with the same orders, on the same lines, get the same turns from them and the same lamps, for as long as their gauges have shown the same.
+- The figure with no gate turned is just the number of flooded ticks that a real run has, with the same rain and no turns. It's found on a table of its own, and so can't disturb the real run.
+- Given the two figures and the last lamp, the choice of `harmed`, `helped`, `saved` or `saved so far` is right. Putting it into a line is only tested.
+
 **The script, and copies:**
-- Each step through a script gives just the rain and the turns that it has for that tick, so none comes early or late. The loops that hand each step to the exhibit are only tested.
+- Each step through a script gives just the rain and the turns that its `at` lines have for that tick, so none comes early or late. The loops that hand each step to the orders, the exhibit and the second table are only tested.
 - A copy of the river equals the original. A tick makes at most one, and none if the gauges show what was expected. The exhibit's tick, with its copying and forecasting, allocates no memory. How long it takes was only measured.
 
 **Only tested:**
-- Every number in the CSV, and the report's lamps, peaks, notices and totals, against a slow, plain model on generated rivers and scripts. That covers the parts named above.
+- Every number in the CSV, and the report's lamps, peaks, notices, list of turns, comparison and totals, against a slow, plain model on generated rivers and scripts. That covers the parts named above.
 - That reordering the channel lines changes no level, lamp or notice, on generated rivers.
-- Reading the files, which is also what keeps a gate's handle within its channel's width.
+- That replacing each order with `at` lines for its turns changes no level, opening, lamp or notice, on generated rivers and scripts.
+- Reading the files, which is also what keeps a gate's handle within its channel's width, and refuses an order on a place with no gauge.
 - That each line after the run's end is reported, on generated scripts.
 - The chart's bars and layout, the messages and the exit codes, by examples.
 - That a tick which surprises no gauge stays quick, however long the delays and the forecast are.
-- That a fork of 50,000 branches stays quick.
+- That a fork of 50,000 branches stays quick, and so do a million ticks of orders, and 300,000 orders in one tick.
 - That a run doesn't panic, on damaged files and with the smallest and largest amounts.
 
 Indexes and sums that the compiler couldn't prove safe are checked at run time.
