@@ -17,7 +17,8 @@ pub fn Chronicle.new(river: River) -> Chronicle {
 pub fn Chronicle.tick(edit self, actions: Actions) {
   claim Exhibit.tick.calls.size == 1
   claim before Exhibit.tick(_, given) { given == actions }
-  claim after_tick(old @exhibit.controller.river, old @exhibit.water) is some(flowed)
+  claim after_tick(old @exhibit.controller.river, old @exhibit.water, actions.jammed)
+      is some(flowed)
     and has_acted(actions, flowed, @exhibit.water)
 
   // Each diary is told of its own village's lamp, and of the real water there.

@@ -37,8 +37,13 @@ pub fn Exhibit.tick(edit self, actions: Actions) {
       <= (channel.gate?.speed else 0)
   }
 
+  // Nor does a gate move at all while it's jammed.
+  claim every id in 0..@controller.river.channels.size {
+    if actions.jammed.get(id) == true { @water.inlet(id).opening == (old @water).inlet(id).opening }
+  }
+
   // The real water flows once, and then only the visitors change it. The controller never does.
-  claim after_tick(old @controller.river, old @water) is some(flowed)
+  claim after_tick(old @controller.river, old @water, actions.jammed) is some(flowed)
     and has_acted(actions, flowed, @water)
 
   // What counts as poured in is exactly the visitors' rain.
@@ -62,7 +67,7 @@ pub fn Exhibit.tick(edit self, actions: Actions) {
   claim never allocates
 
   river = @controller.river
-  @water.flow(river)
+  @water.flow(river, actions.jammed)
   act(edit @water, actions)
 
   gauges.read_all(river.gauges, @water, edit @readings)

@@ -14,8 +14,8 @@ pub spec fn left_alone(river: River, start: Water, ticks: Int) -> Water? {
   if ticks <= 0 { start } else { after_tick(river, try left_alone(river, start, ticks - 1)) }
 }
 
-pub fn after_tick(river: River, take water: Water) -> Water? {
-  water.flow(river)
+pub fn after_tick(river: River, take water: Water, jammed: [Bool] = []) -> Water? {
+  water.flow(river, jammed)
   water
 }
 

@@ -3,16 +3,16 @@
 import ./river { Channel, Outfall, River }
 import ./water { Inlet, Water }
 
-pub spec fn gates_moved(river: River, before: Water, after: Water) -> Bool {
+pub spec fn gates_moved(river: River, jammed: [Bool], before: Water, after: Water) -> Bool {
   before.fits(river) and after.fits(river) and every id, channel in river.channels {
-    has_moved(channel, before.inlet(id), after.inlet(id))
+    has_moved(channel, jammed.get(id) == true, before.inlet(id), after.inlet(id))
   }
 }
 
-// A gate goes toward its handle, by its speed or by what's left of the way. Any other inlet stays
-// as it is.
-pub spec fn has_moved(channel: Channel, before: Inlet, after: Inlet) -> Bool {
-  speed = channel.gate?.speed else 0
+// A gate goes toward its handle, by its speed or by what's left of the way. A jammed gate stays as
+// it is, and so does any other inlet.
+pub spec fn has_moved(channel: Channel, is_jammed: Bool, before: Inlet, after: Inlet) -> Bool {
+  speed = if is_jammed { 0 } else { channel.gate?.speed else 0 }
   after.handle == before.handle
     and gap(before.opening, after.opening) <= speed
     and gap(after.opening, after.handle) == max(gap(before.opening, before.handle) - speed, 0)

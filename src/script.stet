@@ -10,7 +10,11 @@ pub data Rain { tray: PlaceId, amount: u32 }
 pub data Turn { line_number: Size, channel: ChannelId, handle: u32 }
 
 // What visitors do in one tick.
-pub data Actions { rains: List<Rain> = [], turns: List<Turn> = [] }
+pub data Actions {
+  rains: List<Rain> = [],
+  turns: List<Turn> = [],
+  jammed: List<Bool> = [],  // by channel, as `Water.flow` takes it
+}
 
 // `village` is a position in `River.villages`, and `place` has a gauge.
 pub type Condition =

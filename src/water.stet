@@ -146,11 +146,12 @@ pub fn Water.set_inlet(edit self, channel: ChannelId, inlet: Inlet) {
   @lines[channel].inlet = inlet
 }
 
-// Lets one tick pass.
-pub fn Water.flow(edit self, river: River) {
+// Lets one tick pass. `jammed` is true at each channel whose gate can't move in it, and may stop
+// after the last of those. A jam isn't kept in the Water, so no gauge or copy can give one away.
+pub fn Water.flow(edit self, river: River, jammed: [Bool] = []) {
   require @levels.size == river.places.size and @lines.size == river.channels.size
   claim @poured == old @poured
-  claim laws.gates_moved(river, old self, self)
+  claim laws.gates_moved(river, jammed, old self, self)
   claim laws.channels_advanced(river, old self, self)
   claim laws.water_routed(river, old self, self)
   claim laws.intakes_are_right(river, old self, self)
@@ -158,7 +159,7 @@ pub fn Water.flow(edit self, river: River) {
   claim laws.odd_units_are_earned(river, self)
   claim never allocates
 
-  move_gates(edit @lines, river)
+  move_gates(edit @lines, river, jammed)
 
   // The outlets run from downstream to upstream, so each place has let its water out before more
   // reaches it. That's what lets one pass do both jobs.
@@ -208,11 +209,11 @@ pub fn Water.flow(edit self, river: River) {
   proof forks_are_fair(river, self)
 }
 
-inline fn move_gates(edit lines: [Line], river: River) {
+inline fn move_gates(edit lines: [Line], river: River, jammed: [Bool]) {
   proved require lines.size == river.channels.size
   claim every id, line in lines {
     line == Line { ..(old lines)[id], inlet: line.inlet }
-      and has_moved(river.channels[id], (old lines)[id].inlet, line.inlet)
+      and has_moved(river.channels[id], jammed.get(id) == true, (old lines)[id].inlet, line.inlet)
   }
 
   for index, id in river.gated {
@@ -220,13 +221,13 @@ inline fn move_gates(edit lines: [Line], river: River) {
       before = (old lines)[other]
       line == Line { ..before, inlet: line.inlet }
         and if river.gated[..index].has(other) {
-          has_moved(river.channels[other], before.inlet, line.inlet)
+          has_moved(river.channels[other], jammed.get(other) == true, before.inlet, line.inlet)
         } else {
           line == before
         }
     }
 
-    lines[id].inlet.move(river.gate(id).speed)
+    if jammed.get(id) != true { lines[id].inlet.move(river.gate(id).speed) }
   }
 }
 

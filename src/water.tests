@@ -86,3 +86,25 @@ test "a gate creeps toward its handle, and can turn back" {
 
   expect levels == [97, 91, 83, 75, 70, 68, 67]
 }
+
+test "a jammed gate lets water through as it stands, and then goes to its latest handle" {
+  gate = Gate { name: "sluice", speed: 3 }
+  river = ponds(1, [Channel { source: 0, outfall: :sea, delay: 1, width: 8, gate }])
+  var water = after(river, 100, 0), levels = List<Int>()
+  for (handle, is_jammed) in [(8, false), (8, true), (1, true), (1, false)] {
+    water.turn_handle(0, u32(handle))
+    water.flow(river, [is_jammed])
+    levels.push(water.levels[0])
+  }
+
+  expect levels == [97, 94, 91, 90]
+}
+
+test "a jam holds only its own gate" {
+  channel = Channel { source: 0, outfall: :sea, delay: 1, width: 8, gate: Gate { name: "sluice" } }
+  river = ponds(1, List.filled(3, channel))
+  var water = Water(river)
+  for id in 0..3 { water.turn_handle(id, 8) }
+  water.flow(river, [false, true])
+  expect List.filled_by(3, id => water.inlet(id).opening) == [1, 0, 1]
+}
