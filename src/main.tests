@@ -582,3 +582,191 @@ test "the words of an order can all be names" with scenarios {
     expect run_on(river, visit, "") == CommandResult { stdout: expected }
   })
 }
+
+const sluice = """
+  tray Hill
+  channel Hill to sea delay 1 width 10 gate Sluice speed 2
+  forecast 3
+  """
+
+const drained_town = """
+  tray Hill
+  village Town bank 8
+  channel Hill to Town delay 1 width 6
+  channel Town to sea delay 1 width 8 gate Drain speed 4
+  gauge Hill
+  gauge Town
+  forecast 0
+  """
+
+test "a jammed gate keeps its opening, and water still passes" with scenarios {
+  visit = """
+    run 10
+    at 1 rain Hill 60
+    at 1 gate Sluice 10
+    at 4 jam Sluice for 3
+    """
+
+  expected = """
+    tick,Hill level,Sluice opening,poured,stored,traveling,drained
+    1,60,0,60,60,0,0
+    2,58,2,60,58,2,0
+    3,54,4,60,54,4,2
+    4,50,4,60,50,4,6
+    5,46,4,60,46,4,10
+    6,42,4,60,42,4,14
+    7,36,6,60,36,6,18
+    8,28,8,60,28,8,24
+    9,18,10,60,18,10,32
+    10,8,10,60,8,10,42
+
+    """
+
+  with_brook(() => {
+    expect run_on(sluice, visit) == CommandResult { stdout: expected }
+  })
+}
+
+test "a jammed gate's handle can be set, and it goes there once it's free" with scenarios {
+  visit = """
+    run 10
+    at 1 gate Sluice 10
+    at 4 jam Sluice for 3
+    at 4 gate Sluice 8
+    at 5 gate Sluice 1
+    at 8 jam Sluice
+    """
+
+  expected = """
+    tick,Hill level,Sluice opening,poured,stored,traveling,drained
+    1,0,0,0,0,0,0
+    2,0,2,0,0,0,0
+    3,0,4,0,0,0,0
+    4,0,4,0,0,0,0
+    5,0,4,0,0,0,0
+    6,0,4,0,0,0,0
+    7,0,2,0,0,0,0
+    8,0,2,0,0,0,0
+    9,0,1,0,0,0,0
+    10,0,1,0,0,0,0
+
+    """
+
+  with_brook(() => {
+    expect run_on(sluice, visit) == CommandResult { stdout: expected }
+  })
+}
+
+test "each gate is jammed in every tick that any of its lines covers" with scenarios {
+  river = """
+    tray Hill
+    tray Ridge
+    channel Hill to sea delay 1 width 9 gate East
+    channel Ridge to sea delay 1 width 9 gate West open 9
+    forecast 3
+    """
+
+  visit = """
+    run 12
+    at 8 jam East
+    at 4 jam East for 1
+    at 3 jam East for 4
+    at 6 jam East for 2
+    at 1 gate East 9
+    at 1 gate West 0
+    at ১০ jam West for 4294967295
+    """
+
+  expected = """
+    tick,Hill level,Ridge level,East opening,West opening,poured,stored,traveling,drained
+    1,0,0,0,9,0,0,0,0
+    2,0,0,1,8,0,0,0,0
+    3,0,0,1,7,0,0,0,0
+    4,0,0,1,6,0,0,0,0
+    5,0,0,1,5,0,0,0,0
+    6,0,0,1,4,0,0,0,0
+    7,0,0,1,3,0,0,0,0
+    8,0,0,1,2,0,0,0,0
+    9,0,0,2,1,0,0,0,0
+    10,0,0,3,1,0,0,0,0
+    11,0,0,4,1,0,0,0,0
+    12,0,0,5,1,0,0,0,0
+
+    """
+
+  with_brook(() => {
+    expect run_on(river, visit) == CommandResult { stdout: expected }
+  })
+}
+
+test "an order's turn of a jammed gate is listed as usual" with scenarios {
+  visit = """
+    run 14
+    at 1 rain Hill 6 for 6
+    when Hill above 0 gate Drain 8
+    at 2 jam Drain for 4
+    """
+
+  expected = """
+    tick          1       10
+    rain on Hill  ▇▇▇▇▇▇          36 in all
+    Hill (g)      ▇▇▇▇▇▇          peak 6
+    Town (g)        ▆█████▇       peak 20, bank 8
+      lamp        ···!!!!!······
+      gate Drain       ▄▇▇▇▇▇▇▇▇  opened 8 of 8
+
+    (g) has a gauge   █ over the bank   * lamp lit   ! flooded   X flooded, lamp dark
+
+    Town  flooded from tick 4 to 8, with no notice (its lamp lit as the water came)
+
+    tick 2: line 3 set Drain to 8
+
+    Town was helped: flooded for 5 ticks, against 11 with no gate turned
+
+    Water: 36 poured in = 0 stored + 0 traveling + 36 drained away
+
+    """
+
+  with_brook(() => {
+    expect run_on(drained_town, visit, "") == CommandResult { stdout: expected }
+  })
+}
+
+test "jams bring no comparison, and one after the run's end is reported" with scenarios {
+  visit = """
+    run 6
+    at 1 rain Hill 6 for 2
+    at 2 jam Drain for 3
+    at 7 jam Drain
+    """
+
+  expected = """
+    tick          1
+    rain on Hill  ▇▇      12 in all
+    Hill (g)      ▇▇      peak 6
+    Town (g)        ▆███  peak 12, bank 8
+      lamp        ···!!!
+      gate Drain          opened 0 of 8
+
+    (g) has a gauge   █ over the bank   * lamp lit   ! flooded   X flooded, lamp dark
+
+    Town  flooded from tick 4 to the end, with no notice (its lamp lit as the water came)
+
+    Water: 12 poured in = 12 stored + 0 traveling + 0 drained away
+
+    """
+
+  with_brook(() => {
+    expect run_on(drained_town, visit, "")
+      == CommandResult { stdout: expected, stderr: too_late(4, 7) }
+  })
+}
+
+test "a jam of no gate, or for no ticks, is refused with its line" with scenarios {
+  with_brook(() => {
+    expect run_on(sluice, "run 3\nat 1 jam Hill for 2")
+      == refusal(1, "script, line 2: no gate is named 'Hill'")
+    expect run_on(sluice, "run 3\nat 1 rain Hill 5\nat 1 jam Sluice for 0")
+      == refusal(1, "script, line 3: expected a whole number from 1 to 4294967295, but found '0'")
+  })
+}

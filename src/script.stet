@@ -26,7 +26,11 @@ pub type Condition =
 // A standing order makes its turn once its condition has held for this many ticks running.
 pub data Order { condition: Condition, ticks: Positive, turn: Turn }
 
-type Change = shower(rain: Rain, ticks: Positive) | turn(Turn)
+type Change =
+  | shower(rain: Rain, ticks: Positive)
+  | turn(Turn)
+  | jam(channel: ChannelId, ticks: Positive)
+
 data Event { line_number: Size, tick: Positive, change: Change }
 data Shower { rain: Rain, ticks_left: u32 }
 
@@ -68,7 +72,7 @@ pub fn Script.play<E>(self, on_tick: fn(Size, edit Actions) fails E) {
   }
 }
 
-// Whether any line is about a gate, even one that never acts.
+// Whether any line is for turning a gate, even one that never acts. A jam isn't a turn.
 pub fn Script.has_gate_lines(self) -> Bool {
   not @orders.is_empty() or @events.any(event => event.change is :turn(_))
 }
@@ -89,6 +93,9 @@ type Playhead {
   tick: Size = 0,
   next: Size = 0,  // the first event that's still to come
   showers: List<Shower> = [],
+
+  // By channel, the first tick after its gate's jams so far. It's empty until one begins.
+  free_from: List<Size> = [],
   actions: Actions = Actions {},
 }
   claim @next <= @script.events.size
@@ -107,6 +114,7 @@ inline fn Playhead.advance(edit self) {
   @tick += 1
   @actions.rains.clear()
   @actions.turns.clear()
+  @actions.jammed.clear()
   events = @script.events
   proof no_turns_left(events[..@next], @tick)
   while events.get(@next) is some(event) and event.tick == @tick {
@@ -121,6 +129,10 @@ inline fn Playhead.advance(edit self) {
     match event.change {
       :shower(rain, ticks) => @showers.push(Shower { rain, ticks_left: ticks })
       :turn(turn) => @actions.turns.push(turn)
+      :jam(channel, ticks) => {
+        @free_from.grow_to(channel + 1, 0)
+        @free_from[channel] = max(@free_from[channel], @tick + ticks)
+      }
     }
 
     @next += 1
@@ -136,6 +148,7 @@ inline fn Playhead.advance(edit self) {
 
   prove @showers == falling.map(shower => shortened(shower))
   @showers.retain(shower => shower.ticks_left > 0)
+  for free_from in @free_from { @actions.jammed.push(@tick < free_from) }
 }
 
 pub fn parse(text: Str, river: River) -> Script {
@@ -189,7 +202,11 @@ fn Script.most_water(self, river: River) -> i128 {
 fn parse_change(edit statement: Statement, river: River) -> Change {
   if statement.accept("rain") { return parse_shower(edit statement, river) }
   if statement.accept("gate") { return :turn(parse_turn(edit statement, river)) }
-  fail statement.expected("rain or gate")
+  if statement.accept("jam") {
+    return :jam(parse_gate(edit statement, river), parse_ticks(edit statement))
+  }
+
+  fail statement.expected("rain, gate or jam")
 }
 
 fn parse_shower(edit statement: Statement, river: River) -> Change {
@@ -206,9 +223,13 @@ fn parse_ticks(edit statement: Statement) -> Positive {
   if statement.accept("for") { statement.number(least: 1) } else { 1 }
 }
 
-fn parse_turn(edit statement: Statement, river: River) -> Turn {
+fn parse_gate(edit statement: Statement, river: River) -> ChannelId {
   name = statement.name()
-  channel = find_gate(river.channels, name) else fail statement.mistake("no gate is named '{name}'")
+  find_gate(river.channels, name) else fail statement.mistake("no gate is named '{name}'")
+}
+
+fn parse_turn(edit statement: Statement, river: River) -> Turn {
+  channel = parse_gate(edit statement, river)
   handle = statement.number(most: river.channels[channel].width)
   Turn { line_number: statement.line_number, channel, handle }
 }

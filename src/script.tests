@@ -39,6 +39,40 @@ test "turns in one tick keep their order" {
   expect ticks.map(actions => actions.turns.map(turn => turn.handle)) == [[3], [5, 0], []]
 }
 
+// Returns a mark for each of 8 ticks: # if the sluice is jammed, and . if it's free.
+fn jams(lines: Str) -> Text {
+  played("run 8\n{lines}").map(actions => if actions.jammed.has(true) { "#" } else { "." }).join("")
+}
+
+test "a jam starts with its own tick, and may outlast the run" {
+  expect jams("at 4 jam Sluice for 3") == "...###.."
+  expect jams("at 8 jam Sluice\nat 1 jam Sluice") == "#......#"
+  expect jams("at 7 jam Sluice for 4294967295") == "......##"
+  expect jams("at 4294967295 jam Sluice for 4294967295") == "........"
+}
+
+test "jams that overlap don't add up, and a short one doesn't end a long one" {
+  expect jams("at 2 jam Sluice for 3\nat 3 jam Sluice for 3") == ".####..."
+  expect jams("at 3 jam Sluice\nat 2 jam Sluice for 5\nat 2 jam Sluice for 2") == ".#####.."
+}
+
+test "a gate may be called jam, or any other word of that line" {
+  name = each("jam", "for", "at")
+  river = river_file.parse("pond A\nchannel A to sea delay 1 width 5 gate {name}\nforecast 0")
+  visit = parse("run 2\nat 1 jam {name}\nat 2 jam {name} for 3", river)
+  expect visit.events.map(event => event.change) == [:jam(0, 1), :jam(0, 3)]
+}
+
+test "mistakes in a jam" {
+  name = each("Hills", "sea", "for")
+  expect complaint("at 1 jam {name} 2") == "no gate is named '{name}'"
+  expect complaint("at 1 jam") == "expected a name, but the line ends"
+  expect complaint("at 1 jam Sluice 2") == "expected the end of the line, but found '2'"
+  number = each("0", "-1", "4294967296", "1৪")
+  expect complaint("at 1 jam Sluice for {number}")
+    == "expected a whole number from 1 to 4294967295, but found '{number}'"
+}
+
 test "a visitor's keyboard may type a name differently from the staff's" {
   (staff, visitor) = each(("\u{09df}", "\u{09af}\u{09bc}"), ("\u{09af}\u{09bc}", "\u{09df}"))
   channel = "channel মেঘাল{staff} to sea delay 1 width 5 gate ন{staff}া"
@@ -54,7 +88,7 @@ test "mistakes in a script" {
   expect complaint("") == "the script needs a line such as 'run 60'"
   expect complaint("run 1\nrun 2") == "there's already a 'run' line"
   expect complaint("rain Hills 1") == "expected run, at or when, but found 'rain'"
-  expect complaint("at 1 snow") == "expected rain or gate, but found 'snow'"
+  expect complaint("at 1 snow") == "expected rain, gate or jam, but found 'snow'"
   expect complaint("at 1 rain Haor 1") == "no tray is named 'Haor'"
   expect complaint("at 1 gate Hills 1") == "no gate is named 'Hills'"
   expect complaint("at 1 gate Sluice 6") == "expected a whole number from 0 to 5, but found '6'"
