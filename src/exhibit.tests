@@ -59,6 +59,23 @@ test "the controller only knows that a gate is closing if the gate has a gauge" 
   expect lamps("forecast 20\ngauge Hills", events) == "..********.."
 }
 
+test "a gauge shows that a gate hasn't moved, but not that it's jammed or for how long" {
+  equipment = "forecast 20\ngauge Hills\ngauge Sluice"
+  events = "{storm}\nat 2 gate Sluice 0"
+  expect lamps(equipment, events) == "............"
+
+  // The controller keeps expecting the gate to close, until the water is too near for that to help.
+  expect lamps(equipment, "{events}\nat 3 jam Sluice for 9") == ".....****!.."
+}
+
+// NOTES.md asks whether this should change.
+test "after a jam, only a gauge downstream shows how much water really got through" {
+  equipment = "forecast 20\ngauge Hills\ngauge Sluice"
+  events = "at 3 rain Hills 6\nat 5 gate Sluice 0\nat 7 jam Sluice"
+  expect lamps(equipment, events) == "..**.....X.."
+  expect lamps("{equipment}\ngauge Town", events) == "..**.....!.."
+}
+
 test "with every gauge, a flood is foreseen once it's in range and visitors have stopped" (
   generated: World,
 ) {
@@ -67,11 +84,24 @@ test "with every gauge, a flood is foreseen once it's in range and visitors have
   river = river_file.parse(world.river_text())
   var exhibit = Exhibit(river), last_action = 0, last_dark = List.filled(river.villages.size, 0)
   visit = script.parse(world.script_text(), river)
-  var keeper = Keeper(visit.orders)
+  var keeper = Keeper(visit.orders), was_held_back = false
   visit.play((tick, edit actions) => {
+    for id, is_jammed in actions.jammed {
+      inlet = exhibit.water.inlet(id)
+      if is_jammed and inlet.opening != inlet.handle { was_held_back = true }
+    }
+
     keeper.add_turns(edit actions.turns)
     exhibit.tick(actions)
     keeper.watch(exhibit.controller)
+
+    // Once a jam has held a gate back, the controller may misjudge what's in the channels.
+    if was_held_back {
+      expect exhibit.controller.estimate.levels == exhibit.water.levels
+      expect river.gated.all(id => exhibit.controller.estimate.inlet(id) == exhibit.water.inlet(id))
+      return
+    }
+
     expect exhibit.controller.estimate == exhibit.water
     if actions != Actions {} { last_action = tick }
     for index, village in river.villages {

@@ -19,6 +19,7 @@ fn so_far(event: Event, now: Tick) -> Event? {
     :rain(tick, tray, amount, ticks) if tick <= now =>
       :rain(tick, tray, amount, min(ticks, now - tick + 1))
     :turn(tick, _, _) if tick <= now => event
+    :jam(tick, gate, ticks) if tick <= now => :jam(tick, gate, min(ticks, now - tick + 1))
     :order(_) => event
     else => none
   }

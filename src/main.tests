@@ -249,7 +249,7 @@ test "a line after the run's end is reported, but not a shower that outlasts it"
 }
 
 type Tick = Int where 1 <= it <= 8
-type ScriptLine = rain(Tick, ticks: Tick) | turn(Tick) | comment
+type ScriptLine = rain(Tick, ticks: Tick) | turn(Tick) | jam(Tick, ticks: Tick) | comment
 
 test "every line is either played or reported, in the file's order" (
   lines: List<ScriptLine>,
@@ -261,6 +261,7 @@ test "every line is either played or reported, in the file's order" (
     (tick, text) = match line {
       :rain(at, ticks) => (Int(at), "at {at} rain Hills 3 for {ticks}\n")
       :turn(at) => (Int(at), "at {at} gate Drain 4\n")
+      :jam(at, ticks) => (Int(at), "at {at} jam Drain for {ticks}\n")
       :comment => (0, "# at 9 rain Hills 3\n")
     }
 
@@ -310,7 +311,8 @@ test "bad input is refused, with its place" with scenarios {
 
 test "damaged files are refused or run, and never panic" (position: u16, new_byte: u8?) {
   orders = "when Town lit for 2 gate Drain 3\nwhen Hills below 5 gate Drain 1"
-  var bytes = concat([brook, "|run 9\nat 1 rain Hills 10 for 2\nat 4 gate Drain 4\n{orders}"])
+  events = "at 1 rain Hills 10 for 2\nat 4 gate Drain 4\nat 5 jam Drain for 2"
+  var bytes = concat([brook, "|run 9\n{events}\n{orders}"])
   index = Int(position) % bytes.size
   if new_byte is some(byte) { bytes[index] = byte } else { _ = bytes.remove(index) }
   text = bytes.utf8_lossy()

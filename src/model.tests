@@ -28,6 +28,7 @@ pub type Event =
   | rain(tick: Tick, tray: Tray, amount: Units, ticks: Few)
   | turn(tick: Tick, gate: Units, handle: Units)
   | order(Order)
+  | jam(tick: Tick, gate: Units, ticks: Tick)
 
 pub data World {
   // These make sure that most rivers lead somewhere. Each one's source is its position.
@@ -44,13 +45,17 @@ fn World.channels(self) -> List<Channel> {
     + @side_channels
 }
 
-// Returns the channel and the handle that a generated turn stands for.
-fn World.turn(self, gate: Int, handle: Int) -> (Int, Int)? {
+// Returns the channel that a generated gate stands for.
+fn World.gate(self, gate: Int) -> Int? {
   channels = @channels()
   gated = List.filled_by(channels.size, id => id).filter(id => channels[id].gate is not none)
-  if gated.is_empty() { return none }
-  chosen = gated[gate % gated.size]
-  (chosen, min(handle, channels[chosen].width()))
+  if gated.is_empty() { none } else { gated[gate % gated.size] }
+}
+
+// Returns the channel and the handle that a generated turn stands for.
+fn World.turn(self, gate: Int, handle: Int) -> (Int, Int)? {
+  chosen = try @gate(gate)
+  (chosen, min(handle, @channels()[chosen].width()))
 }
 
 // Returns the place that a generated order watches, out of those that its word is allowed for.
@@ -112,7 +117,16 @@ fn World.line(self, event: Event) -> Text? {
       condition = "P{try @subject(order)} {order.word.name}{level}"
       "when {condition} for {order.ticks} gate G{id} {handle}"
     }
+    :jam(tick, gate, ticks) => "at {tick} jam G{try @gate(gate)} for {ticks}"
   }
+}
+
+// Returns the channels whose gates some line jams in this tick.
+fn World.jammed(self, now: Int) -> List<Int> {
+  @events.filter_map(event => match event {
+    :jam(tick, gate, ticks) if tick <= now < tick + ticks => @gate(gate)
+    else => none
+  })
 }
 
 data Parcel { arrival: Int, outfall: Int, amount: Int }
@@ -125,9 +139,10 @@ data State {
   handles: List<Int>,
 }
 
-fn State.flow(edit self, channels: [Channel]) {
+fn State.flow(edit self, channels: [Channel], jammed: [Int] = []) {
   @tick += 1
   for id, channel in channels {
+    if jammed.has(id) { continue }
     for _ in 0..(channel.gate?.speed else 0) {
       @openings[id] += (@handles[id] - @openings[id]).sign()
     }
@@ -250,8 +265,8 @@ fn World.frames(self) -> List<Frame> {
 
   var real = State { openings, handles: openings }, estimate = copy real
   var frames = List<Frame>(), poured = 0
-  for _ in 1..=run_ticks {
-    real.flow(channels)
+  for tick in 1..=run_ticks {
+    real.flow(channels, @jammed(tick))
     poured += @pour(edit real)
     settings = @settings(frames)
     for setting in settings { real.handles[setting.gate] = setting.handle }
@@ -313,7 +328,7 @@ pub fn World.expected_report(self) -> Report {
   orders = @order_lines(frames)
   if not orders.is_empty() { report.ending.add("\n{orders.join("\n")}\n") }
 
-  if @events.any(event => event is not :rain(_, _, _, _) and @line(event) is not none) {
+  if @events.any(event => event.is_for_turning() and @line(event) is not none) {
     report.ending.add("\n{@outcome_lines(frames).join("\n")}\n")
   }
 
@@ -349,13 +364,15 @@ fn World.order_lines(self, frames: [Frame]) -> List<Text> {
   lines
 }
 
-pub fn World.with_only_rain(self) -> World {
-  World { ..self, events: @events.filter(event => event is :rain(_, _, _, _)) }
+fn Event.is_for_turning(self) -> Bool { self is :turn(_, _, _) | :order(_) }
+
+fn World.with_no_gate_turned(self) -> World {
+  World { ..self, events: @events.filter(event => not event.is_for_turning()) }
 }
 
-// Returns the report's lines that compare these frames with a whole run of the rain alone.
+// Returns the report's lines that compare these frames with a whole run of the rain and jams.
 fn World.outcome_lines(self, frames: [Frame]) -> List<Text> {
-  untouched = @with_only_rain().frames()
+  untouched = @with_no_gate_turned().frames()
   var lines = List<Text>()
   for village, bank in @banks {
     place = first_village + village
