@@ -148,7 +148,8 @@ pub fn Water.set_inlet(edit self, channel: ChannelId, inlet: Inlet) {
 
 // Lets one tick pass. `jammed` is true at each channel whose gate can't move in it, and may stop
 // after the last of those. A jam isn't kept in the Water, so no gauge or copy can give one away.
-pub fn Water.flow(edit self, river: River, jammed: [Bool] = []) {
+// It's inline so that a forecast, which has no jams, doesn't pay to look for them.
+pub inline fn Water.flow(edit self, river: River, jammed: [Bool] = []) {
   require @levels.size == river.places.size and @lines.size == river.channels.size
   claim @poured == old @poured
   claim laws.gates_moved(river, jammed, old self, self)
