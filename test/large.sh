@@ -93,3 +93,15 @@ expect_balanced 1000000 4000000
 awk 'BEGIN { print "run 2"; for (i = 1; i <= 300000; i++) print "when Town dark gate Drain", i % 9 }' > script
 timeout 30 "$PROGRAM" river script > out || { echo "a crowd of orders didn't finish"; exit 1; }
 [ "$(grep -c 'but line 300001 overruled it$' out)" = 299999 ]
+
+# A great many long jams that overlap. Looking at each in every tick would take minutes. The last
+# ends with tick 999,999, so the drain only opens in the run's last tick.
+awk 'BEGIN {
+  print "run 1000000\nat 1 rain Hills 4 for 1000000\nat 1 gate Drain 8"
+  for (i = 300000; i >= 1; i--) print "at", i, "jam Drain for 700000"
+}' > script
+timeout 30 "$PROGRAM" river script --csv > out || { echo "a crowd of jams didn't finish"; exit 1; }
+expect_balanced 1000000 4000000
+[ "$(awk -F, 'NR > 1 && $4 != 0 { print $1, $4 }' out)" = '1000000 8' ]
+timeout 30 "$PROGRAM" river script > out || { echo "their report didn't finish"; exit 1; }
+grep -q '^Town  flooded from tick 4 to the end' out
