@@ -62,6 +62,14 @@ spec fn turns_at(events: [Event], tick: Int) -> [Turn] {
   if event.tick == tick and event.change is :turn(turn) { earlier + [turn] } else { earlier }
 }
 
+spec fn is_jammed_at(events: [Event], channel: Int, tick: Int) -> Bool {
+  any event in events {
+    event.change is :jam(gate, ticks)
+      and gate == channel
+      and event.tick <= tick < event.tick + ticks
+  }
+}
+
 // Calls `on_tick` for each tick of the run, with what the `at` lines do in it. The first is tick 1.
 // The orders' turns depend on the run, so `on_tick` adds those, from a Keeper.
 pub fn Script.play<E>(self, on_tick: fn(Size, edit Actions) fails E) {
@@ -101,6 +109,7 @@ type Playhead {
   claim @next <= @script.events.size
   claim every index, event in @script.events { (index < @next) == (event.tick <= @tick) }
   claim @showers == showers_at(@script.events[..@next], @tick + 1)
+  claim are_jam_ends(@free_from, @script.events[..@next])
 
 fn Playhead.new(script: Script) -> Playhead { Playhead { script } }
 
@@ -110,6 +119,11 @@ inline fn Playhead.advance(edit self) {
   // A tick gets just the rain and the turns that the script has for it.
   claim @actions.rains == showers_at(@script.events, @tick).map(shower => shower.rain)
   claim @actions.turns == turns_at(@script.events, @tick)
+
+  // A gate is jammed in just the ticks that one of its lines covers.
+  claim every channel: ChannelId {
+    (@actions.jammed.get(channel) == true) == is_jammed_at(@script.events, channel, @tick)
+  }
 
   @tick += 1
   @actions.rains.clear()
@@ -125,6 +139,7 @@ inline fn Playhead.advance(edit self) {
 
     invariant @showers == showers_at(events[..@next], @tick)
     invariant @actions.turns == turns_at(events[..@next], @tick)
+    invariant are_jam_ends(@free_from, events[..@next])
 
     match event.change {
       :shower(rain, ticks) => @showers.push(Shower { rain, ticks_left: ticks })
@@ -149,6 +164,11 @@ inline fn Playhead.advance(edit self) {
   prove @showers == falling.map(shower => shortened(shower))
   @showers.retain(shower => shower.ticks_left > 0)
   for free_from in @free_from { @actions.jammed.push(@tick < free_from) }
+  prove every channel: ChannelId {
+    (@actions.jammed.get(channel) == true) == is_jammed_at(events[..@next], channel, @tick)
+  } by {
+    latest_end_decides(events[..@next], channel, @tick)
+  }
 }
 
 pub fn parse(text: Str, river: River) -> Script {

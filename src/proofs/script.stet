@@ -5,6 +5,28 @@ spec fn shortened(shower: Shower) -> Shower {
   Shower { ..shower, ticks_left: u32(max(shower.ticks_left - 1, 0)) }
 }
 
+// The first tick after all of a gate's jams, or 0 if it has none.
+spec fn jam_end(events: [Event], channel: Int) -> Int {
+  claim result >= 0
+
+  event = events.last() else return 0
+  earlier = jam_end(events[..events.size - 1], channel)
+  :jam(gate, ticks) = event.change else return earlier
+  if gate == channel { max(earlier, event.tick + ticks) } else { earlier }
+}
+
+spec fn are_jam_ends(ends: [Size], events: [Event]) -> Bool {
+  every channel: ChannelId { (ends.get(channel) else 0) == jam_end(events, channel) }
+}
+
+// Of the jams that have begun, only the one that ends last matters.
+proof fn latest_end_decides(events: [Event], channel: Int, tick: Int) {
+  require tick >= 0, every event in events { event.tick <= tick }
+  claim is_jammed_at(events, channel, tick) == (tick < jam_end(events, channel))
+
+  if not events.is_empty() { latest_end_decides(events[..events.size - 1], channel, tick) }
+}
+
 proof fn no_turns_left(events: [Event], tick: Int) {
   require every event in events { event.tick < tick }
   claim turns_at(events, tick).is_empty()
