@@ -156,6 +156,7 @@ spec fn is_last(turn: Turn, turns: [Turn]) -> Bool {
 
 // If there's a gauge on every tray and gate that visitors use, no flood is missed and no alarm is
 // false. A lamp is lit exactly when the real river, left alone, would flood its village in range.
+// That lasts until a jam holds a gate back, since no gauge shows what then enters its channel.
 pub fn foresees_floods(river: River, visit: [Actions], village: Size) -> Bool {
   require village < river.villages.size
   require visit.all(actions => is_gauged(river, actions))
@@ -165,8 +166,11 @@ pub fn foresees_floods(river: River, visit: [Actions], village: Size) -> Bool {
   for actions in visit {
     invariant exhibit.controller.estimate == exhibit.water
 
+    if is_held_back(exhibit.water, actions.jammed) { return true }
+
     spec before = exhibit.water
     exhibit.tick(actions)
+    proof water.idle_jams_change_nothing(river, before, actions.jammed)
     spec flowed = after_tick(river, before) else before
     prove has_acted(actions, flowed, exhibit.water)
     prove every place, level in exhibit.water.levels {
@@ -191,7 +195,8 @@ pub fn foresees_floods(river: River, visit: [Actions], village: Size) -> Bool {
   exhibit.controller.is_lit(village) == will_flood
 }
 
-// The figure with no gate turned is just what a real run gives, with the same rain and no turns.
+// The figure with no gate turned is just what a real run gives, with the same rain and jams and no
+// turns. The second table needs no jams, since a gate that nobody turns has nowhere to go.
 pub fn baseline_is_the_rain_alone(river: River, visit: [Actions], village: Size) -> Bool {
   require village < river.villages.size
   claim result
@@ -200,13 +205,26 @@ pub fn baseline_is_the_rain_alone(river: River, visit: [Actions], village: Size)
   for actions in visit {
     invariant baseline.water == chronicle.exhibit.water
     invariant baseline.flooded_ticks.get(village) == chronicle.diaries[village].flooded_ticks
+    invariant every inlet in baseline.water.inlets() { inlet.opening == inlet.handle }
 
+    spec before = baseline.water
     baseline.tick(river, actions.rains)
-    chronicle.tick(Actions { rains: actions.rains })
+    chronicle.tick(Actions { rains: copy actions.rains, jammed: copy actions.jammed })
+    proof water.idle_jams_change_nothing(river, before, actions.jammed)
     proof water.equal_by_parts(baseline.water, chronicle.exhibit.water)
   }
 
   baseline.flooded_ticks[village] == chronicle.diaries[village].flooded_ticks
+}
+
+fn is_held_back(water: Water, jammed: [Bool]) -> Bool {
+  claim result == not water.is_unhindered_by(jammed)
+
+  for id, is_jammed in jammed {
+    if is_jammed and water.inlet(id).opening != water.inlet(id).handle { return true }
+  }
+
+  false
 }
 
 fn is_gauged(river: River, actions: Actions) -> Bool {

@@ -2,6 +2,7 @@
 // numbers, so a copy is three block moves.
 part fork, proofs/fork, proofs/water
 
+import ./forecast
 import ./laws { has_moved, total_from, total_to }
 import ./river {
   Channel, ChannelId, Outfall, Outlet, PlaceId, River, Village, are_forked, are_in_order,
@@ -116,6 +117,11 @@ pub spec fn Water.carries_the_same(self, other: Water) -> Bool {
 
 pub spec fn Water.inlets(self) -> [Inlet] { @lines.map(line => line.inlet) }
 
+// Whether each of the jammed gates is at its handle already.
+pub spec fn Water.is_unhindered_by(self, jammed: [Bool]) -> Bool {
+  every id, inlet in @inlets() { jammed.get(id) != true or inlet.opening == inlet.handle }
+}
+
 pub fn Water.inlet(self, channel: ChannelId) -> Inlet {
   claim @inlets().get(channel) == result
 
@@ -161,6 +167,18 @@ pub inline fn Water.flow(edit self, river: River, jammed: [Bool] = []) {
   claim never allocates
 
   move_gates(edit @lines, river, jammed)
+  @move_water(river)
+}
+
+// The rest of a tick, once the gates have moved.
+inline fn Water.move_water(edit self, river: River) {
+  proved require @fits(river)
+  claim @poured == old @poured and @fits(river) and @inlets() == (old self).inlets()
+  claim laws.channels_advanced(river, old self, self)
+  claim laws.water_routed(river, old self, self)
+  claim laws.intakes_are_right(river, old self, self)
+  claim laws.shares_are_fair(river, self)
+  claim laws.odd_units_are_earned(river, self)
 
   // The outlets run from downstream to upstream, so each place has let its water out before more
   // reaches it. That's what lets one pass do both jobs.

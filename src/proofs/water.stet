@@ -149,3 +149,9 @@ pub proof fn equal_by_parts(a: Water, b: Water) {
   require a.levels == b.levels, a.inlets() == b.inlets(), a.carries_the_same(b)
   claim a == b
 }
+
+// A jam changes nothing if its gate had nowhere to go.
+pub proof fn idle_jams_change_nothing(river: River, water: Water, jammed: [Bool]) {
+  require water.is_unhindered_by(jammed)
+  claim forecast.after_tick(river, water, jammed) == forecast.after_tick(river, water)
+}
