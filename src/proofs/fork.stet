@@ -96,7 +96,6 @@ proof fn enough_lost(water: Int, openings: [Int], room: Int) {
     spec rest = openings[..openings.size - 1]
     enough_lost(water, rest, room)
     parts_of(water, last, room)
-    prove openings.sum() == rest.sum() + last
   }
 }
 
@@ -286,9 +285,6 @@ proof fn total_of_fork(river: River, start: Int, branch: Channel, amounts: [Int]
     == by_outlet(river.outlets, amounts)[start..end].sum()
 
   spec branches = river.outlets[start..end]
-  prove every at, outlet in river.outlets {
-    (start <= at < end) == (outlet.source == branch.source and outlet.sill == branch.sill)
-  }
 
   prove every id, channel in river.channels {
     has_channel(branches, id) == laws.are_one_fork(channel, branch)
