@@ -56,6 +56,10 @@ tick 32: line 7 set Sluice to 0
 Sunamganj was saved: flooded for 0 ticks, against 13 with no gate turned
 ```
 
+To see whether that plan survives driftwood, examples/jam.script adds `at 9 jam Sluice for 4`. The sluice opens four ticks late, the lamp lights again, and Sunamganj is flooded for 6 ticks:
+
+    tmp/rivergate examples/surma.river examples/jam.script
+
 `--csv` prints each tick's exact levels, gates, lamps and totals, and `-` reads the script from standard input:
 
     printf 'run 20\nat 1 rain Barak 100\n' | tmp/rivergate examples/surma.river - --csv
@@ -77,6 +81,8 @@ Both kinds of file have a statement on each line. Any kind of space separates wo
 
 **Put a gauge on every gate that visitors may turn.** The controller takes a gate with no gauge to stay as it started. Opening one can then flood a village with its lamp dark, and shutting one can keep a lamp lit for good.
 
+**If visitors may jam a gate, put a gauge on the villages too.** No gauge shows a jam, only the opening that it leaves. The controller keeps expecting the gate to move in the next tick, and so misjudges how much water goes through. A village with no gauge of its own can then be flooded with its lamp dark, or be warned for nothing.
+
 **Nothing limits a river's size, so a huge number isn't refused.** Each tick of delay takes up to 12 bytes, so a delay of a billion can need 12 GB, and the program exits with 102 if memory runs out. Whenever a gauge shows something unexpected, such as rain, the controller copies all the channels and runs its whole forecast again. The example's storm takes about 2 seconds with `forecast 1000000`, and about 3 minutes with `forecast 99999999`.
 
 ## Scripting a visit
@@ -85,6 +91,7 @@ Both kinds of file have a statement on each line. Any kind of space separates wo
 | `run N` | Run from tick 1 to tick N, starting with a dry table. Required. |
 | `at TICK rain TRAY N [for TICKS]` | Pour N on a tray in each of those ticks (default 1). |
 | `at TICK gate NAME N` | Set a gate's handle, from 0 (shut) to its channel's width. The gate starts to move at the next tick. |
+| `at TICK jam GATE [for TICKS]` | Driftwood keeps the gate from moving in those ticks (default 1), starting with TICK itself. |
 | `when VILLAGE lit [for K] gate NAME N` | A standing order: set the handle once the village's lamp has been lit for K ticks running (default 1). |
 | `when VILLAGE dark [for K] gate NAME N` | The same, once the lamp has been dark. |
 | `when PLACE above L [for K] gate NAME N` | The same, once a place with a gauge has held more than L. |
@@ -94,16 +101,18 @@ An `at` line whose tick is after the run's last does nothing. The run goes ahead
 
     rivergate: script, line 2: tick 11 is after the run's end, so this line does nothing
 
+`at 4 jam Sluice for 3` keeps the opening in ticks 4, 5 and 6 at what it was in tick 3, and water still passes through it. The handle can still be set, by `at` lines and by orders, and once free the gate carries on toward wherever the handle is by then. Jams that overlap don't add up, and one may outlast the run. A jam isn't a turn, and shows in the report and the CSV only by the gate's opening.
+
 Orders are judged at the end of each tick, by the lamps and levels that the CSV shows. One that fires sets the handle in the next tick, just as an `at` line would, so firing in the last tick does nothing. It fires again only after its condition has broken and then held for K more ticks. When several lines set one gate in one tick, the last in the file wins. The forecast knows nothing of orders, and learns of their turns only by the gate's gauge.
 
 The report lists each turn that an order made, with the line that overruled it if one did, and then the orders that never acted. If the script has an order or an `at … gate` line, the report also compares the run with the same rain and every gate left as it started. A village was `harmed` if it was flooded for more ticks, `helped` if for fewer, and `saved` if for none, or `saved so far` if its lamp is lit in the last tick. Only the run's own ticks count, so run on until the water has passed.
 
 ## How it works
-In each tick the gates move, places let water into their channels, water arrives, visitors and their orders act, the controller reads its gauges, and then the orders are judged.
+In each tick the gates that aren't jammed move, places let water into their channels, water arrives, visitors and their orders act, the controller reads its gauges, and then the orders are judged.
 
 Of the channels out of a place, those with the highest sill take their water first. Those at the same sill are a fork. Each branch gets its exact share, in proportion to its opening in that tick, rounded down, and the units left over go one each to the branches that lost the largest fractions. So 7 units at openings of 2, 3 and 5 divide as 1, 2 and 4. In a tie, the branch to the place listed first wins, and the sea comes last. To the same place, the shorter delay wins. The order of the channel lines changes no level, lamp or notice.
 
-The controller keeps its own estimate of the river, and corrects it wherever it has a gauge. Its forecast is a copy of that estimate, run ahead with no more rain. All the delay lines are rings in one flat list, and the layout is shared, so a copy is three block moves: about 600 bytes for the example. When the gauges show just what was expected, nothing is copied, and the last forecast is extended by one tick. A million ticks of the example take under half a second with occasional storms, and about 2 seconds in constant rain. A few orders add little to that, though each turn that changes a gauged handle means a new forecast. To find the figure with no gate turned, the report first runs the rain alone on a second table, which has no controller. That adds up to about a third to its time.
+The controller keeps its own estimate of the river, and corrects it wherever it has a gauge. Its forecast is a copy of that estimate, run ahead with no more rain. All the delay lines are rings in one flat list, and the layout is shared, so a copy is three block moves: about 600 bytes for the example. When the gauges show just what was expected, nothing is copied, and the last forecast is extended by one tick. A million ticks of the example take under half a second with occasional storms, and about 2 seconds in constant rain. A few orders add little to that, though each turn that changes a gauged handle means a new forecast. So does each tick in which a jam holds a gauged gate back, which costs about as much as a tick of rain. To find the figure with no gate turned, the report first runs the rain alone on a second table, which has no controller. That adds up to about a third to its time.
 
 ## What's proved and what's tested
 The proofs hold for every river, and for every run that doesn't stop with a panic. They begin once the two files have been read, and end before anything is printed.
@@ -114,13 +123,14 @@ The proofs hold for every river, and for every run that doesn't stop with a pani
 - What enters a channel comes from its source, and what leaves it goes to its outfall. Rain lands on the tray that it's poured on. Nothing else changes a real level or reaches the sea, so the controller never disturbs the real river.
 - A channel takes no more than its opening, nothing from below its sill, and nothing that arrived in the same tick. It takes less than its opening only if no water is left above its sill. That settles how much a fork takes in all.
 - Each branch of a fork gets less than one unit more or less than its exact share of that. One that's rounded up never had a smaller fraction than one that's rounded down, or would have lost a tie to it.
-- In a tick, each gate moves toward its handle by its speed, or by what's left of the way. Turning a handle doesn't move the gate.
+- In a tick, each gate that isn't jammed moves toward its handle by its speed, or by what's left of the way. Turning a handle doesn't move the gate.
+- A gate's opening never changes in a tick in which it's jammed. A jam changes nothing if its gate is at its handle already.
 
 **The lamps** (src/promises.stet has the rules about a whole visit):
 - The forecast never peeks. Any two visits light the same lamps for as long as their gauges have shown the same, however else they differ.
-- The controller's estimate starts as the real table does. After each tick it's the last estimate, flowed a tick, with the real level, or the real opening and handle, wherever there's a gauge. Nothing else in it changes.
+- The controller's estimate starts as the real table does. After each tick it's the last estimate, flowed a tick as if nothing were jammed, with the real level, or the real opening and handle, wherever there's a gauge. Nothing else in it changes.
 - A lamp is lit exactly when that estimate, left to flow with no more rain, is above that village's bank now or within the forecast. Extending an old forecast never changes the answer.
-- If there's a gauge on every tray and gate that visitors use, a lamp is lit exactly when the real river, left alone, would be above that village's bank now or within the forecast.
+- If there's a gauge on every tray and gate that visitors use, and no jam has yet held a gate back, a lamp is lit exactly when the real river, left alone with no more jams, would be above that village's bank now or within the forecast.
 - A village with a gauge of its own is never flooded with its lamp dark.
 
 **The notice:**
@@ -131,11 +141,11 @@ The proofs hold for every river, and for every run that doesn't stop with a pani
 - An order fires exactly when its condition has held for K ticks running, and didn't hold in the tick before those. The condition goes by the lamp, or by the real level of a place with a gauge.
 - The next tick gets each of those turns once, and loses none of its own. Of the lines that set one gate in it, the last in the file wins. That the tick's `at` lines arrive in the file's order is only tested.
 - Orders never peek. Any two visits with the same orders, on the same lines, get the same turns from them and the same lamps, for as long as their gauges have shown the same.
-- The figure with no gate turned is just the number of flooded ticks that a real run has, with the same rain and no turns. It's found on a table of its own, and so can't disturb the real run.
+- The figure with no gate turned is just the number of flooded ticks that a real run has, with the same rain and jams and no turns. It's found on a table of its own, and so can't disturb the real run.
 - Given the two figures and the last lamp, the choice of `harmed`, `helped`, `saved` or `saved so far` is right. Putting it into a line is only tested.
 
 **The script, and copies:**
-- Each step through a script gives just the rain and the turns that its `at` lines have for that tick, so none comes early or late. The loops that hand each step to the orders, the exhibit and the second table are only tested.
+- Each step through a script gives just the rain and the turns that its `at` lines have for that tick, so none comes early or late. It jams just the gates that some jam line covers in that tick. The loops that hand each step to the orders, the exhibit and the second table are only tested.
 - A copy of the river equals the original. A tick makes at most one, and none if the gauges show what was expected. The exhibit's tick, with its copying and forecasting, allocates no memory. How long it takes was only measured.
 
 **Only tested:**
@@ -143,10 +153,11 @@ The proofs hold for every river, and for every run that doesn't stop with a pani
 - That reordering the channel lines changes no level, lamp or notice, on generated rivers.
 - That replacing each order with `at` lines for its turns changes no level, opening, lamp or notice, on generated rivers and scripts.
 - Reading the files, which is also what keeps a gate's handle within its channel's width, and refuses an order on a place with no gauge.
+- That jams alone bring no comparison with no gate turned, on generated scripts.
 - That each line after the run's end is reported, on generated scripts.
 - The chart's bars and layout, the messages and the exit codes, by examples.
 - That a tick which surprises no gauge stays quick, however long the delays and the forecast are.
-- That a fork of 50,000 branches stays quick, and so do a million ticks of orders, and 300,000 orders in one tick.
+- That a fork of 50,000 branches stays quick, and so do a million ticks of orders, 300,000 orders in one tick, and 300,000 jams that overlap.
 - That a run doesn't panic, on damaged files and with the smallest and largest amounts.
 
 Indexes and sums that the compiler couldn't prove safe are checked at run time.

@@ -87,6 +87,7 @@ const surma: Str = embed "../examples/surma.river"
 const early: Str = embed "../examples/early.script"
 const late: Str = embed "../examples/late.script"
 const standing_orders: Str = embed "../examples/orders.script"
+const jam: Str = embed "../examples/jam.script"
 
 test "in the examples, the sluice saves Sunamganj only if it's opened early" {
   expect report(surma, early)
@@ -132,6 +133,14 @@ test "in the example of orders, the sluice opens on the lamp, saves Sunamganj an
     """
 
   expect report(surma, standing_orders) == expected
+}
+
+test "in the example of a jam, the lamp lights again and the orders only help Sunamganj" {
+  expect report(surma, jam).contains("""
+    Sunamganj  warned at tick 7, but dry while it lasted
+               flooded from tick 25 to 30, with 14 ticks of notice (its lamp lit at tick 11)
+    """)
+  expect report(surma, jam).contains("Sunamganj was helped: flooded for 6 ticks, against 13 with")
 }
 
 test "a notice is written like the report's other numbers" {
