@@ -124,7 +124,7 @@ The proofs hold for every river, and for every run that doesn't stop with a pani
 - A channel takes no more than its opening, nothing from below its sill, and nothing that arrived in the same tick. It takes less than its opening only if no water is left above its sill. That settles how much a fork takes in all.
 - Each branch of a fork gets less than one unit more or less than its exact share of that. One that's rounded up never had a smaller fraction than one that's rounded down, or would have lost a tie to it.
 - In a tick, each gate that isn't jammed moves toward its handle by its speed, or by what's left of the way. Turning a handle doesn't move the gate.
-- A gate's opening never changes in a tick in which it's jammed. A jam changes nothing if its gate is at its handle already.
+- A gate's opening never changes in a tick in which it's jammed. If each jammed gate begins a tick at its handle, the jams change nothing in that tick.
 
 **The lamps** (src/promises.stet has the rules about a whole visit):
 - The forecast never peeks. Any two visits light the same lamps for as long as their gauges have shown the same, however else they differ.
