@@ -115,14 +115,14 @@ Of the channels out of a place, those with the highest sill take their water fir
 The controller keeps its own estimate of the river, and corrects it wherever it has a gauge. Its forecast is a copy of that estimate, run ahead with no more rain. All the delay lines are rings in one flat list, and the layout is shared, so a copy is three block moves: about 600 bytes for the example. When the gauges show just what was expected, nothing is copied, and the last forecast is extended by one tick. A million ticks of the example take under half a second with occasional storms, and about 2 seconds in constant rain. A few orders add little to that, though each turn that changes a gauged handle means a new forecast. So does each tick in which a jam holds a gauged gate back, which costs about as much as a tick of rain. To find the figure with no gate turned, the report first runs the rain alone on a second table, which has no controller. That adds up to about a third to its time.
 
 ## What's proved and what's tested
-The proofs hold for every river, and for every run that doesn't stop with a panic. They begin once the two files have been read, and end before anything is printed.
+The rules below are proved for every river, and for every run that doesn't stop with a panic (a crash). Three jobs that they all rely on are only tested: reading the two files, the loops that call the proved steps in the right order in each tick, and turning the answers into the report and the CSV.
 
 **The water** (src/laws.stet says what a tick does):
 - After every tick, all the rain poured in is stored, traveling or drained away, to the last unit.
 - Water takes exactly a channel's delay to pass along it, whatever visitors do meanwhile.
 - What enters a channel comes from its source, and what leaves it goes to its outfall. Rain lands on the tray that it's poured on. Nothing else changes a real level or reaches the sea, so the controller never disturbs the real river.
-- A channel takes no more than its opening, nothing from below its sill, and nothing that arrived in the same tick. It takes less than its opening only if no water is left above its sill. That settles how much a fork takes in all.
-- Each branch of a fork gets less than one unit more or less than its exact share of that. One that's rounded up never had a smaller fraction than one that's rounded down, or would have lost a tie to it.
+- A channel takes no more than its opening, nothing from below its sill, and nothing that arrived in the same tick. It takes less than its opening only if no water is left above its sill.
+- Each branch of a fork gets its exact share of what the fork takes in that tick, rounded up or down. The branches with the largest fractions are the ones rounded up, and ties go as "How it works" says.
 - In a tick, each gate that isn't jammed moves toward its handle by its speed, or by what's left of the way. Turning a handle doesn't move the gate.
 - A gate's opening never changes in a tick in which it's jammed. If each jammed gate begins a tick at its handle, the jams change nothing in that tick.
 
@@ -130,26 +130,26 @@ The proofs hold for every river, and for every run that doesn't stop with a pani
 - The forecast never peeks. Any two visits light the same lamps for as long as their gauges have shown the same, however else they differ.
 - The controller's estimate starts as the real table does. After each tick it's the last estimate, flowed a tick as if nothing were jammed, with the real level, or the real opening and handle, wherever there's a gauge. Nothing else in it changes.
 - A lamp is lit exactly when that estimate, left to flow with no more rain, is above that village's bank now or within the forecast. Extending an old forecast never changes the answer.
-- If there's a gauge on every tray and gate that visitors use, and no jam has yet held a gate back, a lamp is lit exactly when the real river, left alone with no more jams, would be above that village's bank now or within the forecast.
-- A village with a gauge of its own is never flooded with its lamp dark.
+- The lamps are right about the real river if there's a gauge on every tray and gate that visitors use, and no jam has yet held a gate back. A lamp is then lit exactly when its village is flooded, or would be within the forecast if the river were left alone. Otherwise a lamp can miss a flood or warn of nothing, even long after a jam is over.
+- A village with a gauge of its own is never flooded with its lamp dark, though it may get no notice.
 
 **The notice:**
-- Each village's diary has every flood and every warning, once and in order. A warning counts as having come true exactly when there was a flood while it was lit.
-- A flood's notice is exactly how long that village's lamp had been lit, without a break, when the real water rose above its bank. Putting the diary into words is only tested.
+- Every flood and every warning of each village is recorded, once and in order. A warning counts as having come true exactly when there was a flood while it was lit.
+- A flood's notice is exactly how long that village's lamp had been lit, without a break, when the real water rose above its bank.
 
 **The orders, and what they achieved:**
 - An order fires exactly when its condition has held for K ticks running, and didn't hold in the tick before those. The condition goes by the lamp, or by the real level of a place with a gauge.
-- The next tick gets each of those turns once, and loses none of its own. Of the lines that set one gate in it, the last in the file wins. That the tick's `at` lines arrive in the file's order is only tested.
+- An order that fires makes its turn once, in the next tick, along with that tick's `at` lines. Of the lines that set one gate in that tick, the last in the file wins. That the tick's `at` lines arrive in the file's order is only tested.
 - Orders never peek. Any two visits with the same orders, on the same lines, get the same turns from them and the same lamps, for as long as their gauges have shown the same.
 - The figure with no gate turned is just the number of flooded ticks that a real run has, with the same rain and jams and no turns. It's found on a table of its own, and so can't disturb the real run.
-- Given the two figures and the last lamp, the choice of `harmed`, `helped`, `saved` or `saved so far` is right. Putting it into a line is only tested.
+- A village is called `harmed` exactly when it was flooded for more ticks than that figure. If for fewer, it's `helped`, or if for none, `saved` when its lamp ends dark and `saved so far` when it ends lit. Only the run's own ticks count, so a `saved` village may still flood afterward.
 
 **The script, and copies:**
-- Each step through a script gives just the rain and the turns that its `at` lines have for that tick, so none comes early or late. It jams just the gates that some jam line covers in that tick. The loops that hand each step to the orders, the exhibit and the second table are only tested.
-- A copy of the river equals the original. A tick makes at most one, and none if the gauges show what was expected. The exhibit's tick, with its copying and forecasting, allocates no memory. How long it takes was only measured.
+- Each tick gets just the rain and the turns that the `at` lines have for it, so none comes early or late. A gate is jammed in just the ticks that its jam lines cover.
+- A copy of the river equals the original. A tick makes at most one, and none if the gauges show what was expected. Moving the water, copying it and forecasting allocate no memory. How long they take was only measured.
 
 **Only tested:**
-- Every number in the CSV, and the report's lamps, peaks, notices, list of turns, comparison and totals, against a slow, plain model on generated rivers and scripts. That covers the parts named above.
+- Every number in the CSV, and the report's lamps, peaks, notices, list of turns, comparison and totals, against a slow, plain model on generated rivers and scripts. That covers the loops and the printing too.
 - That reordering the channel lines changes no level, lamp or notice, on generated rivers.
 - That replacing each order with `at` lines for its turns changes no level, opening, lamp or notice, on generated rivers and scripts.
 - Reading the files, which is also what keeps a gate's handle within its channel's width, and refuses an order on a place with no gauge.
