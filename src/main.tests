@@ -772,3 +772,142 @@ test "a jam of no gate, or for no ticks, is refused with its line" with scenario
       == refusal(1, "script, line 3: expected a whole number from 1 to 4294967295, but found '0'")
   })
 }
+
+const surma: Str = embed "../examples/surma.river"
+
+test "a flood that a jam lets through is foreseen" with scenarios {
+  visit = """
+    run 60
+    at 2 rain Barak 24 for 8
+    at 5 rain Meghalaya 32 for 6
+    at 8 gate Sluice 30
+    at 9 jam Sluice for 40
+    """
+
+  expected = """
+    tick               1       10        20        30        40        50        60
+    rain on Barak       ▇▇▇▇▇▇▇▇                                                     192 in all
+    Barak (g)           ▇▇▇▇▇▇▇▇                                                     peak 24
+    Sylhet                     ▃▃▃▃▃▃▃▃                                              peak 24, bank 60
+      lamp             ····························································
+    rain on Meghalaya      ▇▇▇▇▇▇                                                    192 in all
+    Meghalaya (g)          ▇▇▇▇▇▇                                                    peak 32
+    Chhatak                        ▄▇▇▇▇▇▃▃▃                                         peak 56
+      gate Sluice (g)                                                  ▁▁▂▂▃▃▄▄▅▅▆▆  opened 24 of 30
+    Haor                                                                             peak 0
+    Sunamganj                            ▃▄▅▆▇█▆▅▄▂                                  peak 112, bank 110
+      lamp             ··················*****!····································
+    rain on Tripura                                                                  0 in all
+    Tripura                                                                          peak 0
+    Habiganj (g)                                                                     peak 0, bank 30
+      lamp             ····························································
+    Bhairab                                       ▂▃▃▃▃▃▃▃▃▁                         peak 42, bank 120
+      lamp             ····························································
+
+    (g) has a gauge   █ over the bank   * lamp lit   ! flooded   X flooded, lamp dark
+
+    Sylhet     stayed dry
+    Sunamganj  flooded at tick 24, with 5 ticks of notice (its lamp lit at tick 19)
+    Habiganj   stayed dry
+    Bhairab    stayed dry
+
+    The gates changed no village's time under water
+
+    Water: 384 poured in = 0 stored + 0 traveling + 384 drained away
+
+    """
+
+  with_brook(() => {
+    expect run_on(surma, visit, "") == CommandResult { stdout: expected }
+  })
+}
+
+test "water that a jam kept back warns nobody once the gate is to stay shut" with scenarios {
+  river = """
+    tray Hills
+    village Town bank 5
+    channel Hills to Town delay 1 width 9 gate Dam speed 9
+    gauge Hills
+    gauge Dam
+    forecast 9
+    """
+
+  visit = """
+    run 20
+    at 1 gate Dam 9
+    at 2 jam Dam for 10
+    at 3 rain Hills 40
+    at 5 gate Dam 0
+    """
+
+  expected = """
+    tick            1       10        20
+    rain on Hills     ▇                   40 in all
+    Hills (g)         ▇▇▇▇▇▇▇▇▇▇▇▇▇▇▇▇▇▇  peak 40
+      gate Dam (g)                        opened 0 of 9
+    Town                                  peak 0, bank 5
+      lamp          ··**················
+
+    (g) has a gauge   █ over the bank   * lamp lit   ! flooded   X flooded, lamp dark
+
+    Town  warned from tick 3 to 4, but dry while it lasted
+
+    The gates changed no village's time under water
+
+    Water: 40 poured in = 40 stored + 0 traveling + 0 drained away
+
+    """
+
+  with_brook(() => {
+    expect run_on(river, visit, "") == CommandResult { stdout: expected }
+  })
+}
+
+test "the forecast expects a jammed gate to move in the next tick" with scenarios {
+  visit = """
+    run 60
+    at 2 rain Barak 45 for 8
+    at 5 rain Meghalaya 80 for 6
+    at 8 rain Tripura 40 for 4
+    at 8 gate Sluice 30
+    at 9 jam Sluice for 40
+    """
+
+  expected = """
+    tick               1       10        20        30        40        50        60
+    rain on Barak       ▇▇▇▇▇▇▇▇                                                     360 in all
+    Barak (g)           ▃▃▄▅▅▆▇▇▆▅▃▂                                                 peak 150
+    Sylhet                     ▄▅▅▆▇▇███████▆▃                                       peak 96, bank 60
+      lamp             ·····*********!!!!!!!·······································
+    rain on Meghalaya      ▇▇▇▇▇▇                                                    480 in all
+    Meghalaya (g)          ▂▃▄▅▆▇▆▅▄▃▂▁                                              peak 280
+    Chhatak                        ▂▄▄▄▅▅▆▆▆▇▇▇▆▄▃▂                                  peak 144
+      gate Sluice (g)                                                  ▁▁▂▂▃▃▄▄▅▅▆▆  opened 24 of 30
+    Haor                                                                             peak 0
+    Sunamganj                            ▃▄▅▆▇█████████████▆▃▁                       peak 230, bank 110
+      lamp             ······*···*************!!!!!!!!!!!!!························
+    rain on Tripura           ▇▇▇▇                                                   160 in all
+    Tripura                   ▃▅▆▇▆▅▃▂                                               peak 100
+    Habiganj (g)                       ▅▇█████████▇▄▁                                peak 76, bank 30
+      lamp             ··················!!!!!!!!!·································
+    Bhairab                                    ▁▁▁▄▄▄▄▄▅▅▅▅▆▅▅▄▄▄▃▃▃▃▃▁              peak 88, bank 120
+      lamp             ····························································
+
+    (g) has a gauge   █ over the bank   * lamp lit   ! flooded   X flooded, lamp dark
+
+    Sylhet     flooded from tick 15 to 21, with 9 ticks of notice (its lamp lit at tick 6)
+    Sunamganj  warned at tick 7, but dry while it lasted
+               flooded from tick 24 to 36, with 13 ticks of notice (its lamp lit at tick 11)
+    Habiganj   flooded from tick 19 to 27, with no notice (its lamp lit as the water came)
+    Bhairab    stayed dry
+
+    The gates changed no village's time under water
+
+    Water: 1000 poured in = 0 stored + 0 traveling + 1000 drained away
+
+    """
+
+  with_brook(() => {
+    expect run_on(surma, visit, "") == CommandResult { stdout: expected }
+  })
+}
