@@ -84,23 +84,11 @@ test "with every gauge, a flood is foreseen once it's in range and visitors have
   river = river_file.parse(world.river_text())
   var exhibit = Exhibit(river), last_action = 0, last_dark = List.filled(river.villages.size, 0)
   visit = script.parse(world.script_text(), river)
-  var keeper = Keeper(visit.orders), was_held_back = false
+  var keeper = Keeper(visit.orders)
   visit.play((tick, edit actions) => {
-    for id, is_jammed in actions.jammed {
-      inlet = exhibit.water.inlet(id)
-      if is_jammed and inlet.opening != inlet.handle { was_held_back = true }
-    }
-
     keeper.add_turns(edit actions.turns)
     exhibit.tick(actions)
     keeper.watch(exhibit.controller)
-
-    // Once a jam has held a gate back, the controller may misjudge what's in the channels.
-    if was_held_back {
-      expect exhibit.controller.estimate.levels == exhibit.water.levels
-      expect river.gated.all(id => exhibit.controller.estimate.inlet(id) == exhibit.water.inlet(id))
-      return
-    }
 
     expect exhibit.controller.estimate == exhibit.water
     if actions != Actions {} { last_action = tick }

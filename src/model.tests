@@ -230,16 +230,28 @@ fn World.fires(self, order: Order, past: [Frame]) -> Bool {
   (held.reversed().find(false) else held.size) == order.ticks
 }
 
+// Flows the estimate through the tick just past, with each gauged gate standing at the opening that
+// its gauge shows.
+fn World.reckon(self, real: State, edit estimate: State) {
+  channels = @channels()
+  var gauged = List<Int>()
+  for id, channel in channels {
+    if channel.gate is some(gate) and gate.has_gauge {
+      estimate.openings[id] = real.openings[id]
+      gauged.push(id)
+    }
+  }
+
+  estimate.flow(channels, gauged)
+}
+
 fn World.read_gauges(self, real: State, edit estimate: State) {
   for place, has_gauge in @has_gauge {
     if has_gauge { estimate.levels[place] = real.levels[place] }
   }
 
   for id, channel in @channels() {
-    if channel.gate is some(gate) and gate.has_gauge {
-      estimate.openings[id] = real.openings[id]
-      estimate.handles[id] = real.handles[id]
-    }
+    if channel.gate is some(gate) and gate.has_gauge { estimate.handles[id] = real.handles[id] }
   }
 }
 
@@ -270,7 +282,7 @@ fn World.frames(self) -> List<Frame> {
     poured += @pour(edit real)
     settings = @settings(frames)
     for setting in settings { real.handles[setting.gate] = setting.handle }
-    estimate.flow(channels)
+    @reckon(real, edit estimate)
     @read_gauges(real, edit estimate)
     lamps = List.filled_by(@banks.size, village => @is_lit(estimate, village))
     frames.push(Frame { real, poured, lamps, settings })

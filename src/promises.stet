@@ -156,7 +156,7 @@ spec fn is_last(turn: Turn, turns: [Turn]) -> Bool {
 
 // If there's a gauge on every tray and gate that visitors use, no flood is missed and no alarm is
 // false. A lamp is lit exactly when the real river, left alone, would flood its village in range.
-// That lasts until a jam holds a gate back, since no gauge shows what then enters its channel.
+// That holds for the whole visit, whichever gates are jammed.
 pub fn foresees_floods(river: River, visit: [Actions], village: Size) -> Bool {
   require village < river.villages.size
   require visit.all(actions => is_gauged(river, actions))
@@ -166,12 +166,9 @@ pub fn foresees_floods(river: River, visit: [Actions], village: Size) -> Bool {
   for actions in visit {
     invariant exhibit.controller.estimate == exhibit.water
 
-    if is_held_back(exhibit.water, actions.jammed) { return true }
-
     spec before = exhibit.water
     exhibit.tick(actions)
-    proof water.idle_jams_change_nothing(river, before, actions.jammed)
-    spec flowed = after_tick(river, before) else before
+    spec flowed = after_tick(river, before, actions.jammed) else before
     prove has_acted(actions, flowed, exhibit.water)
     prove every place, level in exhibit.water.levels {
       river.gauges.has(:level(place)) or flowed.levels[place] == level
@@ -215,16 +212,6 @@ pub fn baseline_is_the_rain_alone(river: River, visit: [Actions], village: Size)
   }
 
   baseline.flooded_ticks[village] == chronicle.diaries[village].flooded_ticks
-}
-
-fn is_held_back(water: Water, jammed: [Bool]) -> Bool {
-  claim result == not water.is_unhindered_by(jammed)
-
-  for id, is_jammed in jammed {
-    if is_jammed and water.inlet(id).opening != water.inlet(id).handle { return true }
-  }
-
-  false
 }
 
 fn is_gauged(river: River, actions: Actions) -> Bool {
