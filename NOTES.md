@@ -1,7 +1,7 @@
 # Notes
 
 ## Open questions
-- Should the controller allow for a jam that a gate's gauge has shown it? The ticket on jams doesn't mention the controller, so it works as before: it expects every gate to move, and its gauges correct it afterward. So a jam can flood a village that has no gauge of its own with its lamp dark, even if every tray and gate has one. It could instead reckon each tick's water by the opening that the gauge shows. That would change lamps only in scripts with jams.
+None.
 
 ## Rules that must always hold
 1. All the water poured in is stored, traveling or drained away, to the last unit.
@@ -17,6 +17,7 @@
 11. The figure "with no gate turned" is just what the script gives with its orders and gate lines removed, and finding it never disturbs the real run.
 12. A gate's opening never changes in a tick in which it's jammed.
 13. A script with no jam gives the output that it gave before there were jams, as quickly.
+14. With a gauge on every tray and gate in use, jams or not, a lamp is lit exactly when its village is flooded, or would be within the forecast with no more rain, turns or jams.
 
 ## Other rules that a user would notice
 - Water spends at least one tick in each place, on top of the channels' delays.
@@ -32,7 +33,7 @@
 - A jam isn't a turn: it overrules no order, and doesn't bring the comparison with no gate turned.
 - Lines after the run's end are reported before the run's output, and not at all if either file has a mistake. A shower or a jam that starts in time and outlasts the run isn't reported.
 - The controller knows how each gate starts, and learns of its changes only by its gauge. It assumes that one with no gauge stays as it started.
-- No gauge shows a jam, only the opening that it leaves. The controller expects a jammed gate to move again in the very next tick, and doesn't take back the water that it reckoned had gone through.
+- No gauge shows a jam, only the opening that it leaves. The controller reckons the tick just past by that opening, and forecasts as if every gate were free from the next tick on.
 - The forecast assumes that no more rain falls, so a long, steady rain lights a lamp only once enough has fallen to flood the village.
 - Water that's level with a bank isn't a flood, and lights no lamp.
 - Notice counts from when the lamp came on, whichever flood lit it: an earlier one, or one that's still to come.

@@ -81,7 +81,7 @@ Both kinds of file have a statement on each line. Any kind of space separates wo
 
 **Put a gauge on every gate that visitors may turn.** The controller takes a gate with no gauge to stay as it started. Opening one can then flood a village with its lamp dark, and shutting one can keep a lamp lit for good.
 
-**If visitors may jam a gate, put a gauge on the villages too.** No gauge shows a jam, only the opening that it leaves. The controller keeps expecting the gate to move in the next tick, and so misjudges how much water goes through. A village with no gauge of its own can then be flooded with its lamp dark, or be warned for nothing.
+**A jam can shorten a village's notice.** No gauge shows a jam, only the opening that it leaves. The controller reckons the tick just past by that opening, so it knows how much water went through. But it forecasts as if every gate were free from the next tick on, so a lamp can stay dark while the gate could still save its village, or be lit for water that the jam goes on holding back.
 
 **Nothing limits a river's size, so a huge number isn't refused.** Each tick of delay takes up to 12 bytes, so a delay of a billion can need 12 GB, and the program exits with 102 if memory runs out. Whenever a gauge shows something unexpected, such as rain, the controller copies all the channels and runs its whole forecast again. The example's storm takes about 2 seconds with `forecast 1000000`, and about 3 minutes with `forecast 99999999`.
 
@@ -128,9 +128,9 @@ The rules below are proved for every river, and for every run that doesn't stop 
 
 **The lamps** (src/promises.stet has the rules about a whole visit):
 - The forecast never peeks. Any two visits light the same lamps for as long as their gauges have shown the same, however else they differ.
-- The controller's estimate starts as the real table does. After each tick it's the last estimate, flowed a tick as if nothing were jammed, with the real level, or the real opening and handle, wherever there's a gauge. Nothing else in it changes.
+- The controller's estimate starts as the real table does. After each tick it's the last estimate, flowed a tick with each gauged gate at its real opening and the others free. It then takes the real level, or the real opening and handle, wherever there's a gauge. Nothing else in it changes.
 - A lamp is lit exactly when that estimate, left to flow with no more rain, is above that village's bank now or within the forecast. Extending an old forecast never changes the answer.
-- The lamps are right about the real river if there's a gauge on every tray and gate that visitors use, and no jam has yet held a gate back. A lamp is then lit exactly when its village is flooded, or would be within the forecast if the river were left alone. Otherwise a lamp can miss a flood or warn of nothing, even long after a jam is over.
+- The lamps are right about the real river if there's a gauge on every tray and gate that visitors rain on or turn, for the whole visit and whichever gates are jammed. A lamp is then lit exactly when its village is flooded, or would be within the forecast with no more rain, turns or jams. Without those gauges a lamp can miss a flood or warn of nothing.
 - A village with a gauge of its own is never flooded with its lamp dark, though it may get no notice.
 
 **The notice:**

@@ -2,8 +2,8 @@
 // script or the real water.
 import ./forecast { Forecast, after_tick, floods_after }
 import ./gauges { Reading }
-import ./river { Gauge, River }
-import ./water { Water }
+import ./river { Channel, Gauge, River }
+import ./water { Inlet, Water }
 
 pub type Controller {
   pub readonly river: read River,
@@ -12,15 +12,19 @@ pub type Controller {
   // there's a gauge. That's how it knows what's in the channels, which no gauge can see.
   pub readonly estimate: Water,
   forecast: Forecast,
+
+  // By channel, whether a gauge showed that its gate was held back in the last tick.
+  pub readonly held: List<Bool>,
 }
-  claim @estimate.fits(@river)
+  claim @estimate.fits(@river) and @held.size == @river.channels.size
   claim @forecast.is_of(@river, @estimate)
 
 pub fn Controller.new(river: River) -> Controller {
   claim identical(result.river, river) and result.estimate == Water(river)
 
   estimate = Water(river)
-  Controller { river, forecast: Forecast(river, estimate), estimate }
+  held = List.filled(river.channels.size, false)
+  Controller { river, forecast: Forecast(river, estimate), estimate, held }
 }
 
 // `village` is a position in `River.villages`.
@@ -37,8 +41,9 @@ pub fn Controller.tick(edit self, readings: [Reading]) {
   // The controller believes its gauges.
   claim every reading in readings { is_believed(reading, readings, @estimate) }
 
-  // Otherwise its estimate is the last one, flowed a tick.
-  claim after_tick(old @river, old @estimate) is some(expected)
+  // Otherwise its estimate is the last one, flowed a tick with the gates that it saw held back.
+  claim every id, is_held in @held { is_held == show_held(readings, @river, old @estimate, id) }
+  claim after_tick(old @river, old @estimate, @held) is some(expected)
     and differs_only_by(readings, expected, @estimate)
   claim identical(@river, old @river)
 
@@ -52,11 +57,14 @@ pub fn Controller.tick(edit self, readings: [Reading]) {
   claim never allocates
 
   spec before = @estimate
-  @estimate.flow(@river)
+  is_any_held = find_held(@river, readings, @estimate, edit @held)
+  @estimate.flow(@river, @held)
   spec flowed = @estimate
 
   // If the gauges show what was expected, the last forecast still stands, and needs one more tick.
-  if readings.all(reading => is_expected(reading, @estimate)) {
+  // A forecast takes every gate to be free, so it doesn't outlast one that's held back.
+  if not is_any_held and readings.all(reading => is_expected(reading, @estimate)) {
+    proof water.idle_jams_change_nothing(@river, before, @held)
     @forecast.extend(@river, proof_only(before), proof_only(@estimate))
   } else {
     for index, reading in readings {
@@ -68,6 +76,41 @@ pub fn Controller.tick(edit self, readings: [Reading]) {
 
     @forecast.restart(@river, @estimate)
   }
+}
+
+// Whether a gate that had somewhere to go is shown just as open as it was. A gate either moves at
+// its speed or is jammed, so holding these still gives each gate the opening that its gauge shows.
+pub fn was_held(channel: Channel, before: Inlet, shown: Inlet) -> Bool {
+  before.opening != before.handle and shown.opening == before.opening and channel.gate is not none
+}
+
+// Whether one of the readings shows that this channel's gate was held back.
+spec fn show_held(readings: [Reading], river: River, before: Water, id: Int) -> Bool {
+  channel = river.channels.get(id) else return false
+  inlet = before.inlets().get(id) else return false
+  any reading in readings {
+    reading is :gate(gate, shown) and gate == id and was_held(channel, inlet, shown)
+  }
+}
+
+// Marks the gates that the readings show were held back, and returns whether there are any.
+fn find_held(river: River, readings: [Reading], before: Water, edit held: [Bool]) -> Bool {
+  held.fill(false)
+  var is_any_held = false
+  for index, reading in readings {
+    invariant is_any_held == held.has(true)
+    invariant every id, is_held in held {
+      is_held == show_held(readings[..index], river, before, id)
+    }
+
+    :gate(id, shown) = reading else continue
+    if was_held(river.channels[id], before.inlet(id), shown) {
+      held[id] = true
+      is_any_held = true
+    }
+  }
+
+  is_any_held
 }
 
 pub spec fn agrees(reading: Reading, water: Water) -> Bool {

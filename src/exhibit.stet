@@ -1,5 +1,5 @@
 // The table as it runs: the real water, and the controller that watches it through the gauges.
-import ./controller { Controller }
+import ./controller { Controller, was_held }
 import ./forecast { after_tick }
 import ./gauges { Reading }
 import ./laws
@@ -17,6 +17,11 @@ pub type Exhibit {
   // A channel holds one batch of water for each tick of its delay.
   claim every id, channel in @controller.river.channels {
     @water.in_transit(id).size == channel.delay
+  }
+
+  // The controller knows how each gauged gate stands.
+  claim every id, inlet in @water.inlets() {
+    if @controller.river.gauges.has(:gate(id)) { @controller.estimate.inlets().get(id) == inlet }
   }
 
 pub fn Exhibit.new(river: River) -> Exhibit {
@@ -50,9 +55,20 @@ pub fn Exhibit.tick(edit self, actions: Actions) {
   claim @water.poured == old @water.poured + actions.rains.sum(rain => rain.amount)
 
   // The controller's estimate is its last one, flowed a tick, and then set to the real value at
-  // each gauge and nowhere else.
-  claim after_tick(old @controller.river, old @controller.estimate) is some(expected)
+  // each gauge and nowhere else. In that tick, each gauged gate has its real opening.
+  claim after_tick(old @controller.river, old @controller.estimate, @controller.held)
+      is some(expected)
     and gauges.is_estimate(@controller.river.gauges, expected, @water, @controller.estimate)
+    and every id, inlet in expected.inlets() {
+      if @controller.river.gauges.has(:gate(id)) { inlet.opening == @water.inlet(id).opening }
+    }
+
+  // It learns of a jam only from the gate's own gauge.
+  claim every id, channel in @controller.river.channels {
+    is_seen_held = @controller.river.gauges.has(:gate(id))
+      and was_held(channel, (old @controller.estimate).inlet(id), @water.inlet(id))
+    @controller.held[id] == is_seen_held
+  }
 
   // A village with a gauge of its own is never under water with its lamp dark.
   claim every index, village in @controller.river.villages {

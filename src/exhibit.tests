@@ -68,12 +68,11 @@ test "a gauge shows that a gate hasn't moved, but not that it's jammed or for ho
   expect lamps(equipment, "{events}\nat 3 jam Sluice for 9") == ".....****!.."
 }
 
-// NOTES.md asks whether this should change.
-test "after a jam, only a gauge downstream shows how much water really got through" {
+test "after a jam, the gate's gauge is enough to tell how much water got through" {
   equipment = "forecast 20\ngauge Hills\ngauge Sluice"
   events = "at 3 rain Hills 6\nat 5 gate Sluice 0\nat 7 jam Sluice"
-  expect lamps(equipment, events) == "..**.....X.."
-  expect lamps("{equipment}\ngauge Town", events) == "..**.....!.."
+  expect lamps(equipment, events) == "..**..***!.."
+  expect lamps("{equipment}\ngauge Town", events) == "..**..***!.."
 }
 
 test "with every gauge, a flood is foreseen once it's in range and visitors have stopped" (

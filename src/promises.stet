@@ -9,6 +9,7 @@ import ./exhibit { Exhibit, handle_after, has_acted }
 import ./forecast { after_tick, floods_after, left_alone }
 import ./gauges { Reading, is_estimate, is_true_reading }
 import ./keeper { Keeper, are_by_line, is_met, same_turns }
+import ./laws
 import ./river { ChannelId, Gauge, River }
 import ./script { Actions, Order, Turn }
 import ./water { Water }
@@ -47,8 +48,9 @@ pub fn never_peeks(river: River, visit: [Actions], other_visit: [Actions]) -> Bo
     if shown != readings(other) { return true }
 
     // Both estimates are made from the same one, and the same readings.
-    spec expected = after_tick(river, before) else before
     proof same_at_gauges(river.gauges, shown, one.water, other.water)
+    prove one.controller.held == other.controller.held
+    spec expected = after_tick(river, before, one.controller.held) else before
     proof same_estimate(
       river, expected, one.water, other.water, one.controller.estimate, other.controller.estimate,
     )
@@ -85,8 +87,9 @@ pub fn orders_never_peek(
     shown = readings(one)
     if shown != readings(other) { return true }
 
-    spec expected = after_tick(river, before) else before
     proof same_at_gauges(river.gauges, shown, one.water, other.water)
+    prove one.controller.held == other.controller.held
+    spec expected = after_tick(river, before, one.controller.held) else before
     proof same_estimate(
       river, expected, one.water, other.water, one.controller.estimate, other.controller.estimate,
     )
@@ -164,17 +167,9 @@ pub fn foresees_floods(river: River, visit: [Actions], village: Size) -> Bool {
 
   var exhibit = Exhibit(river)
   for actions in visit {
-    invariant exhibit.controller.estimate == exhibit.water
+    invariant is_in_step(exhibit)
 
-    spec before = exhibit.water
-    exhibit.tick(actions)
-    spec flowed = after_tick(river, before, actions.jammed) else before
-    prove has_acted(actions, flowed, exhibit.water)
-    prove every place, level in exhibit.water.levels {
-      river.gauges.has(:level(place)) or flowed.levels[place] == level
-    }
-
-    proof water.equal_by_parts(exhibit.controller.estimate, exhibit.water)
+    tick_in_step(edit exhibit, actions)
   }
 
   var future = copy exhibit.water, will_flood = future.floods(river.villages[village])
@@ -190,6 +185,36 @@ pub fn foresees_floods(river: River, visit: [Actions], village: Size) -> Bool {
   }
 
   exhibit.controller.is_lit(village) == will_flood
+}
+
+// Whether the estimate is the real river, and no gate without a gauge has anywhere to go, so that
+// no jam can hold one back unseen.
+spec fn is_in_step(exhibit: Exhibit) -> Bool {
+  exhibit.controller.estimate == exhibit.water and every id, inlet in exhibit.water.inlets() {
+    exhibit.controller.river.gauges.has(:gate(id)) or inlet.opening == inlet.handle
+  }
+}
+
+fn tick_in_step(edit exhibit: Exhibit, actions: Actions) {
+  proved require is_in_step(exhibit), is_gauged(exhibit.controller.river, actions)
+  claim is_in_step(exhibit) and identical(exhibit.controller.river, old exhibit.controller.river)
+
+  river = exhibit.controller.river
+  spec before = exhibit.water
+  exhibit.tick(actions)
+  spec flowed = after_tick(river, before, actions.jammed) else before
+  prove has_acted(actions, flowed, exhibit.water)
+  prove laws.gates_moved(river, actions.jammed, before, flowed)
+  prove every id, inlet in exhibit.water.inlets() {
+    river.gauges.has(:gate(id)) or (inlet == flowed.inlets()[id] and inlet == before.inlets()[id])
+  }
+
+  prove every place, level in exhibit.water.levels {
+    river.gauges.has(:level(place)) or flowed.levels[place] == level
+  }
+
+  proof water.same_holds_same_tick(river, before, actions.jammed, exhibit.controller.held)
+  proof water.equal_by_parts(exhibit.controller.estimate, exhibit.water)
 }
 
 // The figure with no gate turned is just what a real run gives, with the same rain and jams and no

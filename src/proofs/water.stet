@@ -155,3 +155,14 @@ pub proof fn idle_jams_change_nothing(river: River, water: Water, jammed: [Bool]
   require water.is_unhindered_by(jammed)
   claim forecast.after_tick(river, water, jammed) == forecast.after_tick(river, water)
 }
+
+// Two sets of jams give the same tick if they hold back the same gates.
+pub proof fn same_holds_same_tick(river: River, water: Water, jammed: [Bool], other: [Bool]) {
+  require every id, inlet in water.inlets() {
+    (jammed.get(id) == true) == (other.get(id) == true)
+      or inlet.opening == inlet.handle
+      or river.channels.get(id)?.gate is none
+  }
+
+  claim forecast.after_tick(river, water, jammed) == forecast.after_tick(river, water, other)
+}
