@@ -29,6 +29,13 @@ pub type Diary {
   // A flood's notice is the time that the lamp had been lit, without a break, when it began.
   claim every flood in @floods { is_notice(flood.notice, @lit, flood.spell.first) }
 
+  // It never includes a tick under water.
+  claim every flood in @floods {
+    every tick in flood.spell.first - (flood.notice else 0)..flood.spell.first {
+      not was(@flooded, tick)
+    }
+  }
+
   // A warning came true if there was a flood while it lasted.
   claim every warning in @warnings {
     warning.came_true

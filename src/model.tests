@@ -3,7 +3,7 @@
 // out before any arrives, and each lamp gets a whole new forecast at each tick.
 
 const place_count = 5
-const run_ticks = 30
+pub const run_ticks = 30
 
 // Places 0 and 1 are trays, 2 is a pond, and 3 and 4 are villages. Past those is the sea.
 const first_village = 3
@@ -410,11 +410,11 @@ fn mark(is_lit: Bool, is_flooded: Bool) -> Text {
 }
 
 // Returns a village's lines in the report, by looking back and ahead from each tick.
-fn story(lit: [Bool], flooded: [Bool]) -> List<Text> {
+pub fn story(lit: [Bool], flooded: [Bool]) -> List<Text> {
   var lines = List<Text>()
   for at in 0..run_ticks {
     if spell_end(flooded, at) is some(end) {
-      lines.push("flooded {spell_text(at + 1, end)}, with {notice_text(lit[..=at])}")
+      lines.push("flooded {spell_text(at + 1, end)}, with {notice_text(lit, flooded, at)}")
     } else if spell_end(lit, at) is some(end) and not flooded[at..end].has(true) {
       outcome = if end == run_ticks { "so far" } else { "while it lasted" }
       lines.push("warned {spell_text(at + 1, end)}, but dry {outcome}")
@@ -435,12 +435,17 @@ fn spell_text(first: Int, last: Int) -> Text {
   if first == last { "at tick {first}" } else { "from tick {first} to {last}" }
 }
 
-// `lit` runs up to the flood's first tick.
-fn notice_text(lit: [Bool]) -> Text {
-  match lit.reversed().find(false) else lit.size {
-    0 => "no notice (its lamp was dark)"
-    1 => "no notice (its lamp lit as the water came)"
-    2 => "1 tick of notice (its lamp lit at tick {lit.size - 1})"
-    ticks => "{ticks - 1} ticks of notice (its lamp lit at tick {lit.size - ticks + 1})"
+// `onset` is the position of the flood's first tick.
+fn notice_text(lit: [Bool], flooded: [Bool], onset: Int) -> Text {
+  if not lit[onset] { return "no notice (its lamp was dark)" }
+  var start = onset
+  while start > 0 and lit[start - 1] and not flooded[start - 1] { start -= 1 }
+  if start == onset { return "no notice (its lamp lit as the water came)" }
+  lamp = if lit.get(start - 1) == true {
+    "stayed lit after the last flood"
+  } else {
+    "lit at tick {start + 1}"
   }
+
+  "{(onset - start).with_noun("tick", "ticks")} of notice (its lamp {lamp})"
 }

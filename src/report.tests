@@ -16,6 +16,16 @@ test "a village's story has every kind of line, in order of time" {
   ]
 }
 
+// Generated rivers seldom flood a village twice, so this draws the lamp and the floods directly.
+test "any history of lamps and floods is told as the plain model tells it" (
+  lit: [Bool; model.run_ticks],
+  flooded: [Bool; model.run_ticks],
+) {
+  var diary = Diary()
+  for at, is_lit in lit { diary.record(is_lit, flooded[at]) }
+  expect story(diary, model.run_ticks) == model.story(lit, flooded)
+}
+
 fn report(river_text: Str, script_text: Str) -> Text {
   river = river_file.parse(river_text)
   run(river, script.parse(script_text, river))
