@@ -9,14 +9,14 @@ None.
 3. A village's lamp is lit whenever the forecast crosses its bank, and is dark otherwise.
 4. The forecast never peeks at rain that has yet to fall, or at anything else that no gauge shows.
 5. Copying the river is cheap, and running a copy ahead never disturbs the real one.
-6. The notice reported for a flood is the time that the lamp had really been lit, without a break, when the flood began.
+6. The notice reported for a flood is the time that the lamp had really been lit and the village dry, without a break, when the flood began. It never includes a tick under water.
 7. Reordering a river's channel lines never changes a level, a lamp or a notice.
 8. Every branch of a fork gets less than one unit more or less than its exact share.
 9. Replacing each order, where it stands, with `at` lines for its turns changes no level, opening, lamp or notice.
 10. Orders never peek: two visits with the same orders get the same turns from them, and the same lamps, for as long as their gauges have shown the same.
 11. The figure "with no gate turned" is just what the script gives with its orders and gate lines removed, and finding it never disturbs the real run.
 12. A gate's opening never changes in a tick in which it's jammed.
-13. A script with no jam gives the output that it gave before there were jams, as quickly.
+13. A script with no jam gives the levels, openings and lamps that it gave before there were jams, as quickly.
 14. With a gauge on every tray and gate in use, jams or not, a lamp is lit exactly when its village is flooded, or would be within the forecast with no more rain, turns or jams.
 
 ## Other rules that a user would notice
@@ -36,7 +36,7 @@ None.
 - No gauge shows a jam, only the opening that it leaves. The controller reckons the tick just past by that opening, and forecasts as if every gate were free from the next tick on.
 - The forecast assumes that no more rain falls, so a long, steady rain lights a lamp only once enough has fallen to flood the village.
 - Water that's level with a bank isn't a flood, and lights no lamp.
-- Notice counts from when the lamp came on, whichever flood lit it: an earlier one, or one that's still to come.
+- Notice counts from when the lamp came on or the last flood ended, whichever is later, even if the lamp was lit for a flood that's still to come.
 - A line may end with LF, CR LF, CR or any of Unicode's other line breaks.
 - Tabs and all of Unicode's space characters (category Zs) separate words. A zero-width space doesn't.
 - A number's digits are all 0 to 9 or all ০ to ৯, and either kind may have a sign or leading zeros. Numbers are printed with 0 to 9. Digits in a name stay as typed, so `Pond1` and `Pond১` are two names.

@@ -135,7 +135,7 @@ The rules below are proved for every river, and for every run that doesn't stop 
 
 **The notice:**
 - Every flood and every warning of each village is recorded, once and in order. A warning counts as having come true exactly when there was a flood while it was lit.
-- A flood's notice is exactly how long that village's lamp had been lit, without a break, when the real water rose above its bank.
+- A flood's notice is exactly how long that village's lamp had been lit and the village dry, without a break, when the real water rose above its bank. It never includes a tick under water. A flood that begins with the lamp dark has none. The lamp counts as having stayed lit exactly when it was also lit in the tick before the notice.
 
 **The orders, and what they achieved:**
 - An order fires exactly when its condition has held for K ticks running, and didn't hold in the tick before those. The condition goes by the lamp, or by the real level of a place with a gauge.

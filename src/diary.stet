@@ -3,14 +3,16 @@
 // A run of ticks, including both ends.
 pub data Spell { first: Size, last: Size }
 
-// `notice` is how many ticks before the flood its lamp came on. It's none if the lamp was dark as
-// the flood began.
-pub data Flood { spell: Spell, notice: Size? }
+// `notice` is for how many ticks before the flood the lamp had been lit and the village dry. It's
+// none if the lamp was dark as the flood began. `stayed_lit` says that the lamp was also lit in the
+// tick before that notice, and so since the last flood.
+pub data Flood { spell: Spell, notice: Size?, stayed_lit: Bool = false }
 
 pub data Warning { spell: Spell, came_true: Bool = false }
 
 pub type Diary {
   now: Size = 0,
+  last_dark: Size = 0,  // the latest tick with the lamp dark, or 0 if there's none
   pub readonly flooded_ticks: Size = 0,
   pub readonly floods: List<Flood> = [],
   pub readonly warnings: List<Warning> = [],
@@ -20,14 +22,17 @@ pub type Diary {
   pub readonly flooded: ProofOnly<List<Bool>> = proof_only([]),
 }
   claim @lit.size == @now and @flooded.size == @now
+  claim @last_dark <= @now and not was(@lit, @last_dark)
+  claim every tick in @last_dark + 1..=@now { was(@lit, tick) }
   claim @flooded_ticks == @flooded.count(is_flooded => is_flooded)
 
   // No flood or warning is left out, made up or split in two.
   claim are_all_spells(@floods.map(flood => flood.spell), @flooded)
   claim are_all_spells(@warnings.map(warning => warning.spell), @lit)
 
-  // A flood's notice is the time that the lamp had been lit, without a break, when it began.
-  claim every flood in @floods { is_notice(flood.notice, @lit, flood.spell.first) }
+  // A flood's notice is the time that the lamp had been lit and the village dry, without a break,
+  // when it began.
+  claim every flood in @floods { has_its_notice(flood, @lit, @flooded) }
 
   // It never includes a tick under water.
   claim every flood in @floods {
@@ -66,9 +71,17 @@ spec fn are_all_spells(spells: [Spell], history: [Bool]) -> Bool {
     }
 }
 
-spec fn is_notice(notice: Size?, lit: [Bool], onset: Int) -> Bool {
-  ticks = notice else return not was(lit, onset)
-  not was(lit, onset - ticks - 1) and every tick in onset - ticks..=onset { was(lit, tick) }
+spec fn was_warned(lit: [Bool], flooded: [Bool], tick: Int) -> Bool {
+  was(lit, tick) and not was(flooded, tick)
+}
+
+spec fn has_its_notice(flood: Flood, lit: [Bool], flooded: [Bool]) -> Bool {
+  onset = flood.spell.first
+  ticks = flood.notice else return not was(lit, onset) and not flood.stayed_lit
+  was(lit, onset)
+    and every tick in onset - ticks..onset { was_warned(lit, flooded, tick) }
+    and not was_warned(lit, flooded, onset - ticks - 1)
+    and flood.stayed_lit == was(lit, onset - ticks - 1)
 }
 
 pub fn Diary.new() -> Diary {
@@ -84,19 +97,26 @@ pub fn Diary.record(edit self, is_lit: Bool, is_flooded: Bool) {
   @now += 1
   @lit = proof_only(@lit + [is_lit])
   @flooded = proof_only(@flooded + [is_flooded])
-  notice: Size? = if is_lit { record_lamp(edit @warnings, @now, is_flooded) } else { none }
+  if is_lit { record_lamp(edit @warnings, @now, is_flooded) } else { @last_dark = @now }
   if not is_flooded { return }
 
   @flooded_ticks += 1
-  if @floods.last()?.spell.last == @now - 1 {
+  last_flooded = @floods.last()?.spell.last
+  if last_flooded == @now - 1 {
     @floods[@floods.size - 1].spell.last = @now
   } else {
-    @floods.push(Flood { spell: Spell { first: @now, last: @now }, notice })
+    @floods.push(new_flood(@now, @last_dark, last_flooded else 0))
   }
 }
 
-// Notes that the lamp is lit, and returns how long ago it came on.
-fn record_lamp(edit warnings: List<Warning>, now: Size, is_flooded: Bool) -> Size {
+fn new_flood(now: Size, last_dark: Size, last_flooded: Size) -> Flood {
+  spell = Spell { first: now, last: now }
+  if last_dark == now { return Flood { spell, notice: none } }
+  notice = now - 1 - max(last_dark, last_flooded)
+  Flood { spell, notice, stayed_lit: last_dark < last_flooded }
+}
+
+fn record_lamp(edit warnings: List<Warning>, now: Size, is_flooded: Bool) {
   if warnings.last()?.spell.last != now - 1 {
     warnings.push(Warning { spell: Spell { first: now, last: now } })
   }
@@ -104,5 +124,4 @@ fn record_lamp(edit warnings: List<Warning>, now: Size, is_flooded: Bool) -> Siz
   edit warning = warnings[warnings.size - 1]
   warning.spell.last = now
   if is_flooded { warning.came_true = true }
-  now - warning.spell.first
 }

@@ -8,10 +8,15 @@ fn diary_of(marks: Str) -> Diary {
 
 fn notices(marks: Str) -> List<Size?> { diary_of(marks).floods.map(flood => flood.notice) }
 
-test "notice runs from when the lamp last came on" {
+test "notice runs from when the lamp last came on, or the last flood ended" {
   expect notices(".***!!.") == [3]
   expect notices("**.*!") == [1]
-  expect notices("*!**!") == [1, 4]
+  expect notices("*!**!") == [1, 2]
+}
+
+test "a lamp stayed lit only if it was lit in the last flood's last tick, and ever since" {
+  stayed_lit = diary_of("*!*!X*!*.*!*X").floods.map(flood => flood.stayed_lit)
+  expect stayed_lit == [false, true, false, false, false]
 }
 
 test "a lamp that lights with the flood, after it or too soon gives no notice" {
@@ -31,6 +36,7 @@ test "a warning came true if there was a flood while it was lit" {
 data Sight { is_lit: Bool, is_flooded: Bool }
 
 test "each flood matches a count through the whole history" (history: List<Sight>) {
+  warned = Sight { is_lit: true, is_flooded: false }
   var diary = Diary(), expected = List<Flood>()
   for index, sight in history {
     diary.record(sight.is_lit, sight.is_flooded)
@@ -38,9 +44,10 @@ test "each flood matches a count through the whole history" (history: List<Sight
 
     var end = index, lit_from = index
     while end < history.size and history[end].is_flooded { end += 1 }
-    while lit_from > 0 and history[lit_from - 1].is_lit { lit_from -= 1 }
+    while lit_from > 0 and history[lit_from - 1] == warned { lit_from -= 1 }
     notice: Size? = if sight.is_lit { index - lit_from } else { none }
-    expected.push(Flood { spell: Spell { first: index + 1, last: end }, notice })
+    stayed_lit = sight.is_lit and history.get(lit_from - 1)?.is_lit == true
+    expected.push(Flood { spell: Spell { first: index + 1, last: end }, notice, stayed_lit })
   }
 
   expect diary.floods == expected

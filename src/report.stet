@@ -88,7 +88,9 @@ fn describe_spell(spell: Spell, last_tick: Size) -> Text {
 fn describe_notice(flood: Flood) -> Text {
   ticks = flood.notice else return "no notice (its lamp was dark)"
   if ticks == 0 { return "no notice (its lamp lit as the water came)" }
-  "{describe_ticks(ticks)} of notice (its lamp lit at tick {flood.spell.first - ticks})"
+  notice = "{describe_ticks(ticks)} of notice"
+  if flood.stayed_lit { return "{notice} (its lamp stayed lit after the last flood)" }
+  "{notice} (its lamp lit at tick {flood.spell.first - ticks})"
 }
 
 fn describe_ticks(ticks: Size) -> Text {
