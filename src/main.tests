@@ -948,3 +948,31 @@ test "a second flood's notice doesn't count the first" with scenarios {
     expect run_on(short_reach, visit, "") == CommandResult { stdout: expected }
   })
 }
+
+test "a flood that's on its way gets a line, even straight after another" with scenarios {
+  visit = """
+    run 4
+    at 1 rain Hills 9
+    at 4 rain Hills 90
+    """
+
+  expected = """
+    tick           1
+    rain on Hills  ▁  ▇  99 in all
+    Hills (g)      ▁  ▇  peak 90
+    Town             █   peak 9, bank 5
+      lamp         **!*
+
+    (g) has a gauge   █ over the bank   * lamp lit   ! flooded   X flooded, lamp dark
+
+    Town  flooded at tick 3, with 2 ticks of notice (its lamp lit at tick 1)
+          warned from tick 4 to the end, but not flooded again so far
+
+    Water: 99 poured in = 90 stored + 9 traveling + 0 drained away
+
+    """
+
+  with_brook(() => {
+    expect run_on(short_reach, visit, "") == CommandResult { stdout: expected }
+  })
+}

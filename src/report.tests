@@ -16,6 +16,16 @@ test "a village's story has every kind of line, in order of time" {
   ]
 }
 
+test "a village that has been flooded is never called dry so far" {
+  var diary = Diary()
+  for mark in "!*.*".bytes { diary.record(mark is '*' | '!', mark is '!') }
+  expect story(diary, 4) == [
+    "flooded at tick 1, with no notice (its lamp lit as the water came)",
+    "warned at tick 2, but dry while it lasted",
+    "warned from tick 4 to the end, but not flooded again so far",
+  ]
+}
+
 // Generated rivers seldom flood a village twice, so this draws the lamp and the floods directly.
 test "any history of lamps and floods is told as the plain model tells it" (
   lit: [Bool; model.run_ticks],
