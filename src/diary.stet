@@ -41,6 +41,16 @@ pub type Diary {
     }
   }
 
+  // Each tick with the lamp lit and the village dry is told: as notice, or else by its own warning.
+  claim every tick in 1..=@now {
+    if was_warned(@lit, @flooded, tick) {
+      @floods.any(flood => flood.spell.first - (flood.notice else 0) <= tick < flood.spell.first)
+        or @warnings.any(warning => {
+          not warning.came_true and warning.spell.first <= tick <= warning.spell.last
+        })
+    }
+  }
+
   // A warning came true if there was a flood while it lasted.
   claim every warning in @warnings {
     warning.came_true

@@ -411,13 +411,19 @@ fn mark(is_lit: Bool, is_flooded: Bool) -> Text {
 
 // Returns a village's lines in the report, by looking back and ahead from each tick.
 pub fn story(lit: [Bool], flooded: [Bool]) -> List<Text> {
+  warned = List.filled_by(run_ticks, at => lit[at] and not flooded[at])
   var lines = List<Text>()
   for at in 0..run_ticks {
     if spell_end(flooded, at) is some(end) {
       lines.push("flooded {spell_text(at + 1, end)}, with {notice_text(lit, flooded, at)}")
-    } else if spell_end(lit, at) is some(end) and not flooded[at..end].has(true) {
-      outcome = if end == run_ticks { "so far" } else { "while it lasted" }
-      lines.push("warned {spell_text(at + 1, end)}, but dry {outcome}")
+    } else if spell_end(warned, at) is some(end) and lit.get(end) != true {
+      outcome = match (end == run_ticks, flooded[..at].has(true)) {
+        (false, _) => "dry while it lasted"
+        (true, false) => "dry so far"
+        (true, true) => "not flooded again so far"
+      }
+
+      lines.push("warned {spell_text(at + 1, end)}, but {outcome}")
     }
   }
 
