@@ -36,7 +36,8 @@ None.
 - No gauge shows a jam, only the opening that it leaves. The controller reckons the tick just past by that opening, and forecasts as if every gate were free from the next tick on.
 - The forecast assumes that no more rain falls, so a long, steady rain lights a lamp only once enough has fallen to flood the village.
 - Water that's level with a bank isn't a flood, and lights no lamp.
-- Notice counts from when the lamp came on or the last flood ended, whichever is later, even if the lamp was lit for a flood that's still to come.
+- A warning is the notice of the flood that ends it, even if the lamp was lit for a later one.
+- A warning that ends as a flood begins with the lamp dark isn't that flood's notice. It gets its own line, "but dry while it lasted".
 - A line may end with LF, CR LF, CR or any of Unicode's other line breaks.
 - Tabs and all of Unicode's space characters (category Zs) separate words. A zero-width space doesn't.
 - A number's digits are all 0 to 9 or all ০ to ৯, and either kind may have a sign or leading zeros. Numbers are printed with 0 to 9. Digits in a name stay as typed, so `Pond1` and `Pond১` are two names.

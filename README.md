@@ -105,6 +105,12 @@ An `at` line whose tick is after the run's last does nothing. The run goes ahead
 
 Orders are judged at the end of each tick, by the lamps and levels that the CSV shows. One that fires sets the handle in the next tick, just as an `at` line would, so firing in the last tick does nothing. It fires again only after its condition has broken and then held for K more ticks. When several lines set one gate in one tick, the last in the file wins. The forecast knows nothing of orders, and learns of their turns only by the gate's gauge.
 
+A warning is an unbroken stretch of ticks with the lamp lit and the village dry. A flood that begins with its lamp lit has, as its notice, the warning that ends in the tick before, if any. Every other warning gets its own line. So a lamp that stays lit through two floods, and on to the run's end, gives:
+
+    flooded from tick 3 to 32, with 2 ticks of notice (its lamp lit at tick 1)
+    flooded at tick 34, with 1 tick of notice (its lamp stayed lit after the last flood)
+    warned from tick 35 to the end, but not flooded again so far
+
 The report lists each turn that an order made, with the line that overruled it if one did, and then the orders that never acted. If the script has an order or an `at … gate` line, the report also compares the run with the same rain and every gate left as it started. A village was `harmed` if it was flooded for more ticks, `helped` if for fewer, and `saved` if for none, or `saved so far` if its lamp is lit in the last tick. Only the run's own ticks count, so run on until the water has passed.
 
 ## How it works
@@ -134,7 +140,7 @@ The rules below are proved for every river, and for every run that doesn't stop 
 - A village with a gauge of its own is never flooded with its lamp dark, though it may get no notice.
 
 **The notice:**
-- Every flood and every warning of each village is recorded, once and in order. A warning counts as having come true exactly when there was a flood while it was lit.
+- Every flood and every warning of each village is recorded, once and in order. A warning counts as a flood's notice exactly when that flood began in the next tick with the lamp lit. So each tick with the lamp lit and the village dry is in a flood's notice, or in a warning that's marked for a line of its own.
 - A flood's notice is exactly how long that village's lamp had been lit and the village dry, without a break, when the real water rose above its bank. It never includes a tick under water. A flood that begins with the lamp dark has none. The lamp counts as having stayed lit exactly when it was also lit in the tick before the notice.
 
 **The orders, and what they achieved:**

@@ -8,7 +8,8 @@ pub data Spell { first: Size, last: Size }
 // tick before that notice, and so since the last flood.
 pub data Flood { spell: Spell, notice: Size?, stayed_lit: Bool = false }
 
-pub data Warning { spell: Spell, came_true: Bool = false }
+// A spell with the lamp lit and the village dry. `is_notice` says that it's a flood's notice.
+pub data Warning { spell: Spell, is_notice: Bool = false }
 
 pub type Diary {
   now: Size = 0,
@@ -28,7 +29,7 @@ pub type Diary {
 
   // No flood or warning is left out, made up or split in two.
   claim are_all_spells(@floods.map(flood => flood.spell), @flooded)
-  claim are_all_spells(@warnings.map(warning => warning.spell), @lit)
+  claim are_all_spells(@warnings.map(warning => warning.spell), warned(@lit, @flooded))
 
   // A flood's notice is the time that the lamp had been lit and the village dry, without a break,
   // when it began.
@@ -41,21 +42,41 @@ pub type Diary {
     }
   }
 
-  // Each tick with the lamp lit and the village dry is told: as notice, or else by its own warning.
-  claim every tick in 1..=@now {
-    if was_warned(@lit, @flooded, tick) {
-      @floods.any(flood => flood.spell.first - (flood.notice else 0) <= tick < flood.spell.first)
-        or @warnings.any(warning => {
-          not warning.came_true and warning.spell.first <= tick <= warning.spell.last
-        })
-    }
+  // A warning is a notice if a flood began in the next tick with the lamp lit.
+  claim every warning in @warnings {
+    next = warning.spell.last + 1
+    warning.is_notice == (was(@flooded, next) and was(@lit, next))
   }
 
-  // A warning came true if there was a flood while it lasted.
-  claim every warning in @warnings {
-    warning.came_true
-      == any tick in warning.spell.first..=warning.spell.last { was(@flooded, tick) }
+// Each tick with the lamp lit and the village dry is told: as notice, or else by its own warning.
+pub proof fn no_warning_is_left_out(diary: Diary, tick: Int) {
+  require was_warned(diary.lit, diary.flooded, tick)
+  claim diary.floods.any(
+    flood => flood.spell.first - (flood.notice else 0) <= tick < flood.spell.first
+  ) or diary.warnings.any(warning => not warning.is_notice and covers(warning.spell, tick))
+
+  prove was(warned(diary.lit, diary.flooded), tick)
+  prove diary.warnings.any(warning => covers(warning.spell, tick))
+
+  if diary.warnings.first_where(each => covers(each.spell, tick)) is some(warning)
+      and warning.is_notice {
+    spec onset = warning.spell.last + 1
+    prove is_whole(warning.spell, warned(diary.lit, diary.flooded))
+    prove every earlier in tick..onset { was_warned(diary.lit, diary.flooded, earlier) } by {
+      prove was(warned(diary.lit, diary.flooded), earlier)
+    }
+
+    prove diary.floods.any(flood => covers(flood.spell, onset))
+    if diary.floods.first_where(each => covers(each.spell, onset)) is some(flood) {
+      prove is_whole(flood.spell, diary.flooded)
+      prove was_warned(diary.lit, diary.flooded, onset - 1)
+      prove flood.spell.first == onset
+      prove onset - (flood.notice else 0) <= tick
+    }
   }
+}
+
+spec fn covers(spell: Spell, tick: Int) -> Bool { spell.first <= tick <= spell.last }
 
 // What a history says of a tick. The first is tick 1, and nothing is true outside the history.
 spec fn was(history: [Bool], tick: Int) -> Bool { 1 <= tick <= history.size and history[tick - 1] }
@@ -85,6 +106,10 @@ spec fn was_warned(lit: [Bool], flooded: [Bool], tick: Int) -> Bool {
   was(lit, tick) and not was(flooded, tick)
 }
 
+spec fn warned(lit: [Bool], flooded: [Bool]) -> [Bool] {
+  range_list(0, lit.size).map(at => was_warned(lit, flooded, at + 1))
+}
+
 spec fn has_its_notice(flood: Flood, lit: [Bool], flooded: [Bool]) -> Bool {
   onset = flood.spell.first
   ticks = flood.notice else return not was(lit, onset) and not flood.stayed_lit
@@ -107,6 +132,7 @@ pub fn Diary.record(edit self, is_lit: Bool, is_flooded: Bool) {
   @now += 1
   @lit = proof_only(@lit + [is_lit])
   @flooded = proof_only(@flooded + [is_flooded])
+  prove warned(@lit, @flooded) == warned(old @lit, old @flooded) + [is_lit and not is_flooded]
   if is_lit { record_lamp(edit @warnings, @now, is_flooded) } else { @last_dark = @now }
   if not is_flooded { return }
 
@@ -126,12 +152,12 @@ fn new_flood(now: Size, last_dark: Size, last_flooded: Size) -> Flood {
   Flood { spell, notice, stayed_lit: last_dark < last_flooded }
 }
 
+// Notes that the lamp is lit.
 fn record_lamp(edit warnings: List<Warning>, now: Size, is_flooded: Bool) {
-  if warnings.last()?.spell.last != now - 1 {
+  if warnings.last()?.spell.last == now - 1 {
+    edit warning = warnings[warnings.size - 1]
+    if is_flooded { warning.is_notice = true } else { warning.spell.last = now }
+  } else if not is_flooded {
     warnings.push(Warning { spell: Spell { first: now, last: now } })
   }
-
-  edit warning = warnings[warnings.size - 1]
-  warning.spell.last = now
-  if is_flooded { warning.came_true = true }
 }

@@ -25,11 +25,12 @@ test "a lamp that lights with the flood, after it or too soon gives no notice" {
   expect notices("***X") == [none]
 }
 
-test "a warning came true if there was a flood while it was lit" {
+test "a warning ends at a flood, and is its notice if the lamp is still lit" {
   expect diary_of("**.*!*X*").warnings == [
-    Warning { spell: Spell { first: 1, last: 2 }, came_true: false },
-    Warning { spell: Spell { first: 4, last: 6 }, came_true: true },
-    Warning { spell: Spell { first: 8, last: 8 }, came_true: false },
+    Warning { spell: Spell { first: 1, last: 2 }, is_notice: false },
+    Warning { spell: Spell { first: 4, last: 4 }, is_notice: true },
+    Warning { spell: Spell { first: 6, last: 6 }, is_notice: false },
+    Warning { spell: Spell { first: 8, last: 8 }, is_notice: false },
   ]
 }
 

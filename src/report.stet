@@ -59,7 +59,7 @@ fn notices(river: River, diaries: [Diary], last_tick: Size) -> Text {
   unicode.format_table(rows, [])
 }
 
-// Returns a line for each of a village's floods, and each warning that had none, earliest first.
+// Returns a line for each of a village's floods, and each warning that's no notice, earliest first.
 fn story(diary: Diary, last_tick: Size) -> List<Text> {
   var lines = List<(Size, Text)>()
   for flood in diary.floods {
@@ -68,8 +68,8 @@ fn story(diary: Diary, last_tick: Size) -> List<Text> {
   }
 
   for warning in diary.warnings {
-    if warning.came_true { continue }
-    outcome = if warning.spell.last == last_tick { "dry so far" } else { "dry while it lasted" }
+    if warning.is_notice { continue }
+    outcome = describe_outcome(warning.spell.last == last_tick, not diary.floods.is_empty())
     lines.push(
       (warning.spell.first, "warned {describe_spell(warning.spell, last_tick)}, but {outcome}")
     )
@@ -77,6 +77,12 @@ fn story(diary: Diary, last_tick: Size) -> List<Text> {
 
   if lines.is_empty() { return ["stayed dry"] }
   lines.sorted_by(((tick, _)) => tick).map(((_, line)) => line)
+}
+
+table describe_outcome(lasts_to_the_end: Bool, was_flooded: Bool) -> Str {
+  false | _     => "dry while it lasted"
+  true  | false => "dry so far"
+  true  | true  => "not flooded again so far"
 }
 
 fn describe_spell(spell: Spell, last_tick: Size) -> Text {

@@ -12,7 +12,7 @@ test "a village's story has every kind of line, in order of time" {
     "flooded from tick 5 to 6, with 2 ticks of notice (its lamp lit at tick 3)",
     "flooded at tick 8, with no notice (its lamp lit as the water came)",
     "flooded from tick 10 to 11, with no notice (its lamp was dark)",
-    "warned from tick 13 to the end, but dry so far",
+    "warned from tick 13 to the end, but not flooded again so far",
   ]
 }
 
