@@ -976,3 +976,75 @@ test "a flood that's on its way gets a line, even straight after another" with s
     expect run_on(short_reach, visit, "") == CommandResult { stdout: expected }
   })
 }
+
+test "a village is only saved so far while water is still coming" with scenarios {
+  river = """
+    tray Hills
+    pond Beel
+    tray Ridge
+    tray Peak
+    village Town bank 5
+    village Ghat bank 5
+    village Bazar bank 5
+    channel Hills to Beel delay 6 width 9 gate Dam speed 9 open 9
+    channel Beel to Town delay 1 width 9
+    channel Ridge to Ghat delay 1 width 9 gate Weir speed 9 open 9
+    channel Peak to Bazar delay 1 width 9 gate Lock speed 9 open 9
+    gauge Hills
+    gauge Ridge
+    gauge Peak
+    gauge Dam
+    gauge Weir
+    gauge Lock
+    forecast 1
+    """
+
+  visit = """
+    run 12
+    at 1 gate Dam 0
+    at 1 gate Weir 0
+    at 1 gate Lock 0
+    at 1 rain Hills 18
+    at 1 rain Ridge 40
+    at 1 rain Peak 40
+    at 10 gate Dam 9
+    at 12 gate Lock 9
+    """
+
+  expected = """
+    tick             1       10
+    rain on Hills    ▇             18 in all
+    Hills (g)        ▇▇▇▇▇▇▇▇▇▇▄   peak 18
+      gate Dam (g)   ▇         ▇▇  opened 9 of 9
+    Beel                           peak 0
+    rain on Ridge    ▇             40 in all
+    Ridge (g)        ▇▇▇▇▇▇▇▇▇▇▇▇  peak 40
+      gate Weir (g)  ▇             opened 9 of 9
+    rain on Peak     ▇             40 in all
+    Peak (g)         ▇▇▇▇▇▇▇▇▇▇▇▇  peak 40
+      gate Lock (g)  ▇             opened 9 of 9
+    Town                           peak 0, bank 5
+      lamp           ············
+    Ghat                           peak 0, bank 5
+      lamp           ············
+    Bazar                          peak 0, bank 5
+      lamp           ············
+
+    (g) has a gauge   █ over the bank   * lamp lit   ! flooded   X flooded, lamp dark
+
+    Town   stayed dry
+    Ghat   stayed dry
+    Bazar  stayed dry
+
+    Town was saved so far: flooded for 0 ticks, against 3 with no gate turned
+    Ghat was saved: flooded for 0 ticks, against 10 with no gate turned
+    Bazar was saved so far: flooded for 0 ticks, against 10 with no gate turned
+
+    Water: 98 poured in = 80 stored + 18 traveling + 0 drained away
+
+    """
+
+  with_brook(() => {
+    expect run_on(river, visit, "") == CommandResult { stdout: expected }
+  })
+}
