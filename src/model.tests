@@ -183,6 +183,30 @@ fn State.let_out(edit self, channels: [Channel], source: Int, sill: Int) {
   }
 }
 
+fn State.is_water_coming(self, channels: [Channel], village: Int) -> Bool {
+  for id, channel in channels {
+    if @levels[channel.source] > channel.sill()
+        and not @is_shut(id)
+        and @has_route(channels, channel.outfall(), village) {
+      return true
+    }
+  }
+
+  @parcels.any(parcel => parcel.amount > 0 and @has_route(channels, parcel.outfall, village))
+}
+
+fn State.has_route(self, channels: [Channel], from: Int, to: Int) -> Bool {
+  for id, channel in channels {
+    if channel.source == from and not @is_shut(id) and @has_route(channels, channel.outfall(), to) {
+      return true
+    }
+  }
+
+  from == to
+}
+
+fn State.is_shut(self, id: Int) -> Bool { @openings[id] == 0 and @handles[id] == 0 }
+
 // Pours what the script says for the state's tick, and returns how much rain fell.
 fn World.pour(self, edit real: State) -> Int {
   var rainfall = 0
@@ -313,6 +337,16 @@ pub fn World.expected_rows(self) -> List<Text> {
   })
 }
 
+// Returns, for each tick, whether each village would be called saved if the run ended there with
+// the village never flooded.
+pub fn World.expected_safety(self) -> List<List<Bool>> {
+  @frames().map(frame => List.filled_by(@banks.size, village => @is_safe(frame, village)))
+}
+
+fn World.is_safe(self, frame: Frame, village: Int) -> Bool {
+  not frame.lamps[village] and not frame.real.is_water_coming(@channels(), first_village + village)
+}
+
 // What the report should say.
 pub data Report {
   peaks: List<Text> = [],  // the note beside each place's row in the chart
@@ -390,11 +424,11 @@ fn World.outcome_lines(self, frames: [Frame]) -> List<Text> {
     place = first_village + village
     wet = frames.count(frame => frame.real.levels[place] > bank)
     wet_untouched = untouched.count(frame => frame.real.levels[place] > bank)
-    word = match ((wet - wet_untouched).sign(), wet, frames[run_ticks - 1].lamps[village]) {
+    word = match ((wet - wet_untouched).sign(), wet, @is_safe(frames[run_ticks - 1], village)) {
       (0, _, _) => continue
       (1, _, _) => "harmed"
-      (_, 0, true) => "saved so far"
-      (_, 0, false) => "saved"
+      (_, 0, false) => "saved so far"
+      (_, 0, true) => "saved"
       else => "helped"
     }
 

@@ -10,6 +10,7 @@ import ./forecast { after_tick, floods_after, left_alone }
 import ./gauges { Reading, is_estimate, is_true_reading }
 import ./keeper { Keeper, are_by_line, is_met, same_turns }
 import ./laws
+import ./report
 import ./river { ChannelId, Gauge, River }
 import ./script { Actions, Order, Turn }
 import ./water { Water }
@@ -237,6 +238,31 @@ pub fn baseline_is_the_rain_alone(river: River, visit: [Actions], village: Size)
   }
 
   baseline.flooded_ticks[village] == chronicle.diaries[village].flooded_ticks
+}
+
+// A village that's called saved never floods if the run goes on with no more rain or turns, for
+// however long, and whichever gates are jammed in each of those ticks.
+pub fn saved_stays_dry(
+  river: River,
+  visit: [Actions],
+  unturned: [Size],
+  village: Size,
+  later_jams: [List<Bool>],
+) -> Bool {
+  require village < river.villages.size
+  claim result
+
+  var chronicle = Chronicle(river)
+  for actions in visit { chronicle.tick(actions) }
+  if report.verdicts(chronicle, unturned)[village] != :saved { return true }
+
+  var future = copy chronicle.exhibit.water
+  for jammed in later_jams {
+    future.flow(river, jammed)
+    if future.floods(river.villages[village]) { return false }
+  }
+
+  true
 }
 
 fn is_gauged(river: River, actions: Actions) -> Bool {

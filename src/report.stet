@@ -106,22 +106,29 @@ fn describe_ticks(ticks: Size) -> Text {
 // Returns a line for each village whose time under water the gates changed.
 fn outcomes(river: River, chronicle: Chronicle, unturned: [Size]) -> Text {
   var lines = ""
-  for index, village in river.villages {
+  for index, judged in verdicts(chronicle, unturned) {
+    found = judged else continue
     (ticks, against) = (chronicle.diaries[index].flooded_ticks, unturned[index])
-    if verdict(ticks, against, chronicle.exhibit.controller.is_lit(index)) is some(found) {
-      figures = "flooded for {describe_ticks(ticks)}, against {against} with no gate turned"
-      lines.add("{river.places[village.place].name} was {found.words}: {figures}\n")
-    }
+    figures = "flooded for {describe_ticks(ticks)}, against {against} with no gate turned"
+    lines.add("{river.places[river.villages[index].place].name} was {found.words}: {figures}\n")
   }
 
   if lines.is_empty() { "The gates changed no village's time under water\n" } else { lines }
 }
 
-table Verdict  | words: Str {
-  harmed       | "harmed"
-  helped       | "helped"
-  saved_so_far | "saved so far"
-  saved        | "saved"
+pub table Verdict | words: Str {
+  harmed          | "harmed"
+  helped          | "helped"
+  saved_so_far    | "saved so far"
+  saved           | "saved"
+}
+
+// Judges each village at the end of a run.
+pub fn verdicts(chronicle: Chronicle, unturned: [Size]) -> List<Verdict?> {
+  List.filled_by(chronicle.diaries.size, index => {
+    ends_lit = chronicle.exhibit.controller.is_lit(index)
+    verdict(chronicle.diaries[index].flooded_ticks, unturned[index], ends_lit)
+  })
 }
 
 fn verdict(flooded_ticks: Size, unturned_ticks: Size, ends_lit: Bool) -> Verdict? {

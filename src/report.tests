@@ -54,6 +54,25 @@ test "the report's lamps, peaks, notices and totals match the plain model" (worl
   expect after_each(chart, "  peak") == expected.peaks
 }
 
+// Generated gates seldom save a village, so this judges every tick as if they had.
+test "whenever a run ends, a dry village is saved just if the plain model finds it safe" (
+  world: World,
+) {
+  river = river_file.parse(world.river_text())
+  visit = script.parse(world.script_text(), river)
+  is_safe = world.expected_safety()
+  var chronicle = Chronicle(river), keeper = Keeper(visit.orders)
+  visit.play((tick, edit actions) => {
+    keeper.add_turns(edit actions.turns)
+    chronicle.tick(actions)
+    keeper.watch(chronicle.exhibit.controller)
+    for village, found in verdicts(chronicle, [1, 1]) {
+      if chronicle.diaries[village].flooded_ticks > 0 { continue }
+      expect found == if is_safe[tick - 1][village] { Verdict.saved } else { :saved_so_far }
+    }
+  })
+}
+
 // Puts `at` lines in the place of each order, for the turns that the report says that it made.
 fn with_orders_written_out(script_text: Str, report_text: Str) -> Text {
   var text = ""
