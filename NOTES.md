@@ -1,7 +1,7 @@
 # Notes
 
 ## Open questions
-None.
+- Is water coming if it's above the sill of one channel out of its place, but only another channel, whose sill it isn't above, leads to the village? The ticket's words allow either. The program says no: a route begins with the channel whose sill the water is above. The village can't flood from that water, so `saved` is safe either way.
 
 ## Rules that must always hold
 1. All the water poured in is stored, traveling or drained away, to the last unit.
@@ -18,6 +18,7 @@ None.
 12. A gate's opening never changes in a tick in which it's jammed.
 13. A script with no jam gives the levels, openings and lamps that it gave before there were jams, as quickly.
 14. With a gauge on every tray and gate in use, jams or not, a lamp is lit exactly when its village is flooded, or would be within the forecast with no more rain, turns or jams.
+15. A village called `saved` would never flood if the run went on with no more rain or turns.
 
 ## Other rules that a user would notice
 - Water spends at least one tick in each place, on top of the channels' delays.
@@ -28,7 +29,7 @@ None.
 - `lit` and `dark` need a village, and `above` and `below` need a place with a gauge. A level of exactly L is neither above nor below.
 - An overruled turn is still a turn: its order isn't listed as never having acted, and doesn't try again. It's called overruled even if the winning line set the same number.
 - The report compares the run with no gate turned if the script has an order or any `at … gate` line, even one after the run's end.
-- That comparison counts only the flooded ticks within the run. `saved so far` goes by the lamp in the last tick, so a village is `saved` if its flood was put off beyond what the controller can foresee.
+- That comparison counts only the flooded ticks within the run. A village is only `saved so far` while any water is coming, even too little to flood it, or to get over a sill on the way.
 - A gate is jammed in every tick that any of its jam lines covers, starting with the line's own tick. Its handle can still be set, and once free it moves toward wherever the handle is by then.
 - A jam isn't a turn: it overrules no order, and doesn't bring the comparison with no gate turned.
 - Lines after the run's end are reported before the run's output, and not at all if either file has a mistake. A shower or a jam that starts in time and outlasts the run isn't reported.

@@ -111,7 +111,9 @@ A warning is an unbroken stretch of ticks with the lamp lit and the village dry.
     flooded at tick 34, with 1 tick of notice (its lamp stayed lit after the last flood)
     warned from tick 35 to the end, but not flooded again so far
 
-The report lists each turn that an order made, with the line that overruled it if one did, and then the orders that never acted. If the script has an order or an `at … gate` line, the report also compares the run with the same rain and every gate left as it started. A village was `harmed` if it was flooded for more ticks, `helped` if for fewer, and `saved` if for none, or `saved so far` if its lamp is lit in the last tick. Only the run's own ticks count, so run on until the water has passed.
+The report lists each turn that an order made, with the line that overruled it if one did, and then the orders that never acted. If the script has an order or an `at … gate` line, the report also compares the run with the same rain and every gate left as it started. A village was `harmed` if it was flooded for more ticks, `helped` if for fewer, and `saved` if for none, or `saved so far` if its lamp is lit in the last tick or water is still coming. Only the run's own ticks count, so run on until the water has passed.
+
+Water is coming to a village if it's in a channel, or above a channel's sill, with a route onward to the village. A route can't enter a gate whose opening and handle are both 0, and nothing else bars one. That goes by the real river, however little the water.
 
 ## How it works
 In each tick the gates that aren't jammed move, places let water into their channels, water arrives, visitors and their orders act, the controller reads its gauges, and then the orders are judged.
@@ -148,7 +150,8 @@ The rules below are proved for every river, and for every run that doesn't stop 
 - An order that fires makes its turn once, in the next tick, along with that tick's `at` lines. Of the lines that set one gate in that tick, the last in the file wins. That the tick's `at` lines arrive in the file's order is only tested.
 - Orders never peek. Any two visits with the same orders, on the same lines, get the same turns from them and the same lamps, for as long as their gauges have shown the same.
 - The figure with no gate turned is just the number of flooded ticks that a real run has, with the same rain and jams and no turns. It's found on a table of its own, and so can't disturb the real run.
-- A village is called `harmed` exactly when it was flooded for more ticks than that figure. If for fewer, it's `helped`, or if for none, `saved` when its lamp ends dark and `saved so far` when it ends lit. Only the run's own ticks count, so a `saved` village may still flood afterward.
+- A village is called `harmed` exactly when it was flooded for more ticks than that figure. If for fewer, it's `helped`, or if for none, `saved so far` when its lamp ends lit or water is still coming to it, and `saved` otherwise.
+- A village called `saved` would never flood if the run went on with no more rain or turns, whichever gates were jammed.
 
 **The script, and copies:**
 - Each tick gets just the rain and the turns that the `at` lines have for it, so none comes early or late. A gate is jammed in just the ticks that its jam lines cover.

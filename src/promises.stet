@@ -12,6 +12,7 @@ import ./keeper { Keeper, are_by_line, is_met, same_turns }
 import ./laws
 import ./report
 import ./river { ChannelId, Gauge, River }
+import ./routes
 import ./script { Actions, Order, Turn }
 import ./water { Water }
 
@@ -253,12 +254,25 @@ pub fn saved_stays_dry(
   claim result
 
   var chronicle = Chronicle(river)
-  for actions in visit { chronicle.tick(actions) }
+  spec watched = river.villages[village]
+  for actions in visit {
+    invariant chronicle.diaries[village].flooded_ticks > 0
+      or chronicle.exhibit.water.levels[watched.place] <= watched.bank
+
+    chronicle.tick(actions)
+  }
+
   if report.verdicts(chronicle, unturned)[village] != :saved { return true }
 
   var future = copy chronicle.exhibit.water
+  spec coming = routes.water_coming(river, future)
   for jammed in later_jams {
+    invariant routes.is_confined_to(coming, river, future) and not coming[watched.place]
+    invariant future.levels[watched.place] <= watched.bank
+
+    spec before = future
     future.flow(river, jammed)
+    proof routes.stays_confined(coming, river, jammed, before, future)
     if future.floods(river.villages[village]) { return false }
   }
 

@@ -8,6 +8,7 @@ import ./diary { Diary, Flood, Spell }
 import ./keeper { Keeper }
 import ./ledger { Ledger }
 import ./river { River }
+import ./routes
 import ./script { Script }
 import ./water { Water }
 
@@ -123,28 +124,39 @@ pub table Verdict | words: Str {
   saved           | "saved"
 }
 
-// Judges each village at the end of a run.
+// Judges each village at the end of a run. Its safety is in doubt while its lamp is lit, or any
+// water is still coming to it.
 pub fn verdicts(chronicle: Chronicle, unturned: [Size]) -> List<Verdict?> {
-  List.filled_by(chronicle.diaries.size, index => {
-    ends_lit = chronicle.exhibit.controller.is_lit(index)
-    verdict(chronicle.diaries[index].flooded_ticks, unturned[index], ends_lit)
+  spec exhibit = chronicle.exhibit
+  claim result.size == chronicle.diaries.size
+  claim every index, village in exhibit.controller.river.villages {
+    is_in_doubt = exhibit.controller.is_lit(index)
+      or routes.water_coming(exhibit.controller.river, exhibit.water)[village.place]
+    result[index] == verdict(chronicle.diaries[index].flooded_ticks, unturned[index], is_in_doubt)
+  }
+
+  river = chronicle.exhibit.controller.river
+  coming = routes.water_coming(river, chronicle.exhibit.water)
+  List.filled_by(river.villages.size, index => {
+    is_in_doubt = chronicle.exhibit.controller.is_lit(index) or coming[river.villages[index].place]
+    verdict(chronicle.diaries[index].flooded_ticks, unturned[index], is_in_doubt)
   })
 }
 
-fn verdict(flooded_ticks: Size, unturned_ticks: Size, ends_lit: Bool) -> Verdict? {
+fn verdict(flooded_ticks: Size, unturned_ticks: Size, is_in_doubt: Bool) -> Verdict? {
   // No harm goes untold, and the gates get no credit that they didn't earn.
   claim (result == :harmed) == (flooded_ticks > unturned_ticks)
   claim (result == :helped) == (0 < flooded_ticks < unturned_ticks)
   claim (result == :saved or result == :saved_so_far) == (0 == flooded_ticks < unturned_ticks)
 
-  // A village isn't called safe while its lamp still warns it.
-  claim if result == :saved { not ends_lit }
-  claim if result == :saved_so_far { ends_lit }
+  // A village isn't called safe while that's in doubt.
+  claim if result == :saved { not is_in_doubt }
+  claim if result == :saved_so_far { is_in_doubt }
 
   if flooded_ticks == unturned_ticks { return none }
   if flooded_ticks > unturned_ticks { return :harmed }
   if flooded_ticks > 0 { return :helped }
-  if ends_lit { :saved_so_far } else { :saved }
+  if is_in_doubt { :saved_so_far } else { :saved }
 }
 
 fn balance(water: Water) -> Text {

@@ -128,6 +128,14 @@ pub fn Water.inlet(self, channel: ChannelId) -> Inlet {
   @lines[channel].inlet
 }
 
+// Whether any water is traveling in a channel.
+pub fn Water.is_carrying(self, channel: ChannelId) -> Bool {
+  claim result == @in_transit(channel).any(batch => batch > 0)
+
+  line = @lines[channel]
+  @cells[line.start..line.end].any(batch => batch > 0)
+}
+
 pub fn Water.floods(self, village: Village) -> Bool { @levels[village.place] > village.bank }
 
 pub fn Water.pour(edit self, place: PlaceId, amount: Amount) {
