@@ -1048,3 +1048,99 @@ test "a village is only saved so far while water is still coming" with scenarios
     expect run_on(river, visit, "") == CommandResult { stdout: expected }
   })
 }
+
+test "a shorter but deeper flood isn't called help" with scenarios {
+  river = """
+    tray Hills
+    village Town bank 5
+    channel Hills to Town delay 1 width 6
+    channel Hills to Town delay 1 width 600 gate Cut speed 600
+    channel Town to sea delay 1 width 600
+    gauge Hills
+    gauge Cut
+    forecast 9
+    """
+
+  visit = """
+    run 60
+    at 1 rain Hills 300
+    at 1 gate Cut 600
+    """
+
+  expected = """
+    tick            1       10        20        30        40        50        60
+    rain on Hills   ▇                                                             300 in all
+    Hills (g)       ▇                                                             peak 300
+      gate Cut (g)   ▇▇▇▇▇▇▇▇▇▇▇▇▇▇▇▇▇▇▇▇▇▇▇▇▇▇▇▇▇▇▇▇▇▇▇▇▇▇▇▇▇▇▇▇▇▇▇▇▇▇▇▇▇▇▇▇▇▇▇  opened 600 of 600
+    Town              █                                                           peak 300, bank 5
+      lamp          **!·························································
+
+    (g) has a gauge   █ over the bank   * lamp lit   ! flooded   X flooded, lamp dark
+
+    Town  flooded at tick 3, with 2 ticks of notice (its lamp lit at tick 1)
+
+    Town had a shorter but deeper flood: flooded for 1 tick, against 50 with no gate turned; peak 300, against 6
+
+    Water: 300 poured in = 0 stored + 0 traveling + 300 drained away
+
+    """
+
+  with_brook(() => {
+    expect run_on(river, visit, "") == CommandResult { stdout: expected }
+  })
+}
+
+test "a longer but shallower flood isn't called harm, but one just as deep is" with scenarios {
+  river = """
+    tray Hills
+    tray Ridge
+    village Town bank 5
+    village Ghat bank 5
+    channel Hills to Town delay 2 width 30 gate Dam speed 30 open 30
+    channel Town to sea delay 1 width 30
+    channel Ridge to Ghat delay 2 width 30 gate Weir speed 30 open 30
+    channel Ghat to sea delay 1 width 30
+    gauge Hills
+    gauge Ridge
+    gauge Dam
+    gauge Weir
+    forecast 9
+    """
+
+  visit = """
+    run 16
+    at 1 rain Hills 60
+    at 1 rain Ridge 60
+    at 1 gate Dam 10
+    at 2 gate Weir 10
+    """
+
+  expected = """
+    tick             1       10
+    rain on Hills    ▇                 60 in all
+    Hills (g)        ▇▆▅▄▃▂            peak 60
+      gate Dam (g)   ▇▃▃▃▃▃▃▃▃▃▃▃▃▃▃▃  opened 30 of 30
+    rain on Ridge    ▇                 60 in all
+    Ridge (g)        ▇▄▃▂              peak 60
+      gate Weir (g)  ▇▇▃▃▃▃▃▃▃▃▃▃▃▃▃▃  opened 30 of 30
+    Town                ██████         peak 10, bank 5
+      lamp           ***!!!!!!·······
+    Ghat                ████           peak 30, bank 5
+      lamp           ***!!!!·········
+
+    (g) has a gauge   █ over the bank   * lamp lit   ! flooded   X flooded, lamp dark
+
+    Town  flooded from tick 4 to 9, with 3 ticks of notice (its lamp lit at tick 1)
+    Ghat  flooded from tick 4 to 7, with 3 ticks of notice (its lamp lit at tick 1)
+
+    Town had a longer but shallower flood: flooded for 6 ticks, against 2 with no gate turned; peak 10, against 30
+    Ghat was harmed: flooded for 4 ticks, against 2 with no gate turned
+
+    Water: 120 poured in = 0 stored + 0 traveling + 120 drained away
+
+    """
+
+  with_brook(() => {
+    expect run_on(river, visit, "") == CommandResult { stdout: expected }
+  })
+}
