@@ -358,9 +358,8 @@ pub fn World.expected_report(self) -> Report {
   frames = @frames()
   var report = Report {}
   for place in 0..place_count {
-    peak = frames.map(frame => frame.real.levels[place]).max() else panic("a run has ticks")
     bank = @banks.get(place - first_village).map(level => ", bank {level}") else ""
-    report.peaks.push("{peak}{bank}")
+    report.peaks.push("{peak(frames, place)}{bank}")
   }
 
   for village, bank in @banks {
@@ -433,10 +432,21 @@ fn World.outcome_lines(self, frames: [Frame]) -> List<Text> {
     }
 
     figures = "{wet.with_noun("tick", "ticks")}, against {wet_untouched}"
-    lines.push("P{place} was {word}: flooded for {figures} with no gate turned")
+    (high, high_untouched) = (peak(frames, place), peak(untouched, place))
+    if (wet - wet_untouched) * (high - high_untouched) < 0 {
+      kind = if word == "helped" { "shorter but deeper" } else { "longer but shallower" }
+      times = "flooded for {figures} with no gate turned"
+      lines.push("P{place} had a {kind} flood: {times}; peak {high}, against {high_untouched}")
+    } else {
+      lines.push("P{place} was {word}: flooded for {figures} with no gate turned")
+    }
   }
 
   if lines.is_empty() { ["The gates changed no village's time under water"] } else { lines }
+}
+
+fn peak(frames: [Frame], place: Int) -> Int {
+  frames.map(frame => frame.real.levels[place]).max() else panic("a run has ticks")
 }
 
 fn mark(is_lit: Bool, is_flooded: Bool) -> Text {
