@@ -14,7 +14,7 @@
 8. Every branch of a fork gets less than one unit more or less than its exact share.
 9. Replacing each order, where it stands, with `at` lines for its turns changes no level, opening, lamp or notice.
 10. Orders never peek: two visits with the same orders get the same turns from them, and the same lamps, for as long as their gauges have shown the same.
-11. The figure "with no gate turned" is just what the script gives with its orders and gate lines removed, and finding it never disturbs the real run.
+11. The figures "with no gate turned" are just what the script gives with its orders and gate lines removed, and finding them never disturbs the real run.
 12. A gate's opening never changes in a tick in which it's jammed.
 13. A script with no jam gives the levels, openings and lamps that it gave before there were jams, as quickly.
 14. With a gauge on every tray and gate in use, jams or not, a lamp is lit exactly when its village is flooded, or would be within the forecast with no more rain, turns or jams.
@@ -29,7 +29,7 @@
 - `lit` and `dark` need a village, and `above` and `below` need a place with a gauge. A level of exactly L is neither above nor below.
 - An overruled turn is still a turn: its order isn't listed as never having acted, and doesn't try again. It's called overruled even if the winning line set the same number.
 - The report compares the run with no gate turned if the script has an order or any `at … gate` line, even one after the run's end.
-- That comparison counts only the flooded ticks within the run. A village is only `saved so far` while any water is coming, even too little to flood it, or to get over a sill on the way.
+- That comparison counts only the flooded ticks and the peaks within the run. Equal ticks get no line, however the peaks differ. A village is only `saved so far` while any water is coming, even too little to flood it, or to get over a sill on the way.
 - A gate is jammed in every tick that any of its jam lines covers, starting with the line's own tick. Its handle can still be set, and once free it moves toward wherever the handle is by then.
 - A jam isn't a turn: it overrules no order, and doesn't bring the comparison with no gate turned.
 - Lines after the run's end are reported before the run's output, and not at all if either file has a mistake. A shower or a jam that starts in time and outlasts the run isn't reported.

@@ -111,7 +111,9 @@ A warning is an unbroken stretch of ticks with the lamp lit and the village dry.
     flooded at tick 34, with 1 tick of notice (its lamp stayed lit after the last flood)
     warned from tick 35 to the end, but not flooded again so far
 
-The report lists each turn that an order made, with the line that overruled it if one did, and then the orders that never acted. If the script has an order or an `at … gate` line, the report also compares the run with the same rain and every gate left as it started. A village was `harmed` if it was flooded for more ticks, `helped` if for fewer, and `saved` if for none, or `saved so far` if its lamp is lit in the last tick or water is still coming. Only the run's own ticks count, so run on until the water has passed.
+The report lists each turn that an order made, with the line that overruled it if one did, and then the orders that never acted. If the script has an order or an `at … gate` line, the report also compares the run with the same rain and every gate left as it started. A village was `harmed` if it was flooded for more ticks, `helped` if for fewer, and `saved` if for none, or `saved so far` if its lamp is lit in the last tick or water is still coming. Only the run's own ticks count, so run on until the water has passed. Where the flooded ticks go one way and the village's peak level goes the other, it had a `shorter but deeper` or a `longer but shallower` flood instead:
+
+    Town had a shorter but deeper flood: flooded for 1 tick, against 50 with no gate turned; peak 300, against 6
 
 Water is coming to a village if it's in a channel, or above a channel's sill, with a route onward to the village. A route can't enter a gate whose opening and handle are both 0, and nothing else bars one. That goes by the real river, however little the water.
 
@@ -120,7 +122,7 @@ In each tick the gates that aren't jammed move, places let water into their chan
 
 Of the channels out of a place, those with the highest sill take their water first. Those at the same sill are a fork. Each branch gets its exact share, in proportion to its opening in that tick, rounded down, and the units left over go one each to the branches that lost the largest fractions. So 7 units at openings of 2, 3 and 5 divide as 1, 2 and 4. In a tie, the branch to the place listed first wins, and the sea comes last. To the same place, the shorter delay wins. The order of the channel lines changes no level, lamp or notice.
 
-The controller keeps its own estimate of the river, and corrects it wherever it has a gauge. Its forecast is a copy of that estimate, run ahead with no more rain. All the delay lines are rings in one flat list, and the layout is shared, so a copy is three block moves: about 600 bytes for the example. When the gauges show just what was expected, nothing is copied, and the last forecast is extended by one tick. A million ticks of the example take under half a second with occasional storms, and about 2 seconds in constant rain. A few orders add little to that, though each turn that changes a gauged handle means a new forecast. So does each tick in which a jam holds a gauged gate back, which costs about as much as a tick of rain. To find the figure with no gate turned, the report first runs the rain alone on a second table, which has no controller. That adds up to about a third to its time.
+The controller keeps its own estimate of the river, and corrects it wherever it has a gauge. Its forecast is a copy of that estimate, run ahead with no more rain. All the delay lines are rings in one flat list, and the layout is shared, so a copy is three block moves: about 600 bytes for the example. When the gauges show just what was expected, nothing is copied, and the last forecast is extended by one tick. A million ticks of the example take under half a second with occasional storms, and about 2 seconds in constant rain. A few orders add little to that, though each turn that changes a gauged handle means a new forecast. So does each tick in which a jam holds a gauged gate back, which costs about as much as a tick of rain. To find the figures with no gate turned, the report first runs the rain alone on a second table, which has no controller. That adds up to about a third to its time.
 
 ## What's proved and what's tested
 The rules below are proved for every river, and for every run that doesn't stop with a panic (a crash). Three jobs that they all rely on are only tested: reading the two files, the loops that call the proved steps in the right order in each tick, and turning the answers into the report and the CSV.
@@ -149,8 +151,8 @@ The rules below are proved for every river, and for every run that doesn't stop 
 - An order fires exactly when its condition has held for K ticks running, and didn't hold in the tick before those. The condition goes by the lamp, or by the real level of a place with a gauge.
 - An order that fires makes its turn once, in the next tick, along with that tick's `at` lines. Of the lines that set one gate in that tick, the last in the file wins. That the tick's `at` lines arrive in the file's order is only tested.
 - Orders never peek. Any two visits with the same orders, on the same lines, get the same turns from them and the same lamps, for as long as their gauges have shown the same.
-- The figure with no gate turned is just the number of flooded ticks that a real run has, with the same rain and jams and no turns. It's found on a table of its own, and so can't disturb the real run.
-- A village is called `harmed` exactly when it was flooded for more ticks than that figure. If for fewer, it's `helped`, or if for none, `saved so far` when its lamp ends lit or water is still coming to it, and `saved` otherwise.
+- The figures with no gate turned are just the flooded ticks and the peak that a real run has, with the same rain and jams and no turns. They're found on a table of their own, and so can't disturb the real run.
+- A village that was flooded for more ticks than that had a `longer but shallower` flood if its peak was lower, and was `harmed` otherwise. If for fewer, it had a `shorter but deeper` flood if its peak was higher, and was `helped` otherwise. If for none in place of some, it's `saved so far` when its lamp ends lit or water is still coming to it, and `saved` otherwise.
 - A village called `saved` would never flood if the run went on with no more rain or turns, whichever gates were jammed.
 
 **The script, and copies:**

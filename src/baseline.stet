@@ -1,5 +1,6 @@
 // A second table, which gets a visit's rain and leaves every gate as it started. Lamps move no
 // water without orders, so it needs no controller.
+import ./chronicle { Toll }
 import ./exhibit { has_rained }
 import ./forecast { after_tick }
 import ./river { River }
@@ -8,11 +9,11 @@ import ./water { Water }
 
 pub type Baseline {
   pub readonly water: Water,
-  pub readonly flooded_ticks: List<Size>,  // one for each village
+  pub readonly tolls: List<Toll>,  // one for each village
 }
 
 pub fn Baseline.new(river: River) -> Baseline {
-  Baseline { water: Water(river), flooded_ticks: List.filled(river.villages.size, Size(0)) }
+  Baseline { water: Water(river), tolls: List.filled(river.villages.size, Toll {}) }
 }
 
 pub fn Baseline.tick(edit self, river: River, rains: [Rain]) {
@@ -20,9 +21,11 @@ pub fn Baseline.tick(edit self, river: River, rains: [Rain]) {
     and has_rained(rains, flowed, @water)
     and @water.carries_the_same(flowed)
     and @water.inlets() == flowed.inlets()
-  claim @flooded_ticks.size == old @flooded_ticks.size and every index, village in river.villages {
-    @flooded_ticks.get(index) == (old @flooded_ticks).get(index)
-      .map(ticks => ticks + Int(@water.levels[village.place] > village.bank))
+  claim @tolls.size == old @tolls.size and every index, village in river.villages {
+    level = @water.levels[village.place]
+    (old @tolls).get(index) is some(before)
+      and @tolls[index].flooded_ticks == before.flooded_ticks + Int(level > village.bank)
+      and @tolls[index].peak == max(before.peak, level)
   }
 
   @water.flow(river)
@@ -34,6 +37,8 @@ pub fn Baseline.tick(edit self, river: River, rains: [Rain]) {
   }
 
   for index, village in river.villages {
-    if @water.floods(village) { @flooded_ticks[index] += 1 }
+    edit toll = @tolls[index]
+    if @water.floods(village) { toll.flooded_ticks += 1 }
+    toll.peak = max(toll.peak, @water.levels[village.place])
   }
 }

@@ -4,14 +4,32 @@ import ./exhibit { Exhibit, has_acted }
 import ./forecast { after_tick }
 import ./river { River }
 import ./script { Actions }
+import ./water { Amount }
 
-pub type Chronicle { pub readonly exhibit: Exhibit, pub readonly diaries: List<Diary> }
-  claim @diaries.size == @exhibit.controller.river.villages.size
+pub type Chronicle {
+  pub readonly exhibit: Exhibit,
+  pub readonly diaries: List<Diary>,
+  pub readonly peaks: List<Amount>,  // each village's highest level
+}
+  claim @diaries.size == @peaks.size == @exhibit.controller.river.villages.size
+
+// For how long a village was flooded in a run, and its highest level.
+pub data Toll { flooded_ticks: Size = 0, peak: Amount = 0 }
 
 pub fn Chronicle.new(river: River) -> Chronicle {
   claim every diary in result.diaries { diary.lit.is_empty() and diary.flooded.is_empty() }
+  claim every peak in result.peaks { peak == 0 }
 
-  Chronicle { exhibit: Exhibit(river), diaries: List.filled(river.villages.size, Diary()) }
+  Chronicle {
+    exhibit: Exhibit(river),
+    diaries: List.filled(river.villages.size, Diary()),
+    peaks: List.filled(river.villages.size, 0),
+  }
+}
+
+// `village` is a position in `River.villages`.
+pub fn Chronicle.toll(self, village: Size) -> Toll {
+  Toll { flooded_ticks: @diaries[village].flooded_ticks, peak: @peaks[village] }
 }
 
 pub fn Chronicle.tick(edit self, actions: Actions) {
@@ -30,8 +48,13 @@ pub fn Chronicle.tick(edit self, actions: Actions) {
       and @diaries[index].flooded == (old @diaries)[index].flooded + [is_flooded]
   }
 
+  claim every index, village in @exhibit.controller.river.villages {
+    @peaks[index] == max((old @peaks)[index], @exhibit.water.levels[village.place])
+  }
+
   @exhibit.tick(actions)
   for index, village in @exhibit.controller.river.villages {
     @diaries[index].record(@exhibit.controller.is_lit(index), @exhibit.water.floods(village))
+    @peaks[index] = max(@peaks[index], @exhibit.water.levels[village.place])
   }
 }

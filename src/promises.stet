@@ -4,7 +4,7 @@
 part proofs/promises
 
 import ./baseline { Baseline }
-import ./chronicle { Chronicle }
+import ./chronicle { Chronicle, Toll }
 import ./exhibit { Exhibit, handle_after, has_acted }
 import ./forecast { after_tick, floods_after, left_alone }
 import ./gauges { Reading, is_estimate, is_true_reading }
@@ -219,8 +219,8 @@ fn tick_in_step(edit exhibit: Exhibit, actions: Actions) {
   proof water.equal_by_parts(exhibit.controller.estimate, exhibit.water)
 }
 
-// The figure with no gate turned is just what a real run gives, with the same rain and jams and no
-// turns. The second table needs no jams, since a gate that nobody turns has nowhere to go.
+// The figures with no gate turned are just what a real run gives, with the same rain and jams and
+// no turns. The second table needs no jams, since a gate that nobody turns has nowhere to go.
 pub fn baseline_is_the_rain_alone(river: River, visit: [Actions], village: Size) -> Bool {
   require village < river.villages.size
   claim result
@@ -228,7 +228,7 @@ pub fn baseline_is_the_rain_alone(river: River, visit: [Actions], village: Size)
   var baseline = Baseline(river), chronicle = Chronicle(river)
   for actions in visit {
     invariant baseline.water == chronicle.exhibit.water
-    invariant baseline.flooded_ticks.get(village) == chronicle.diaries[village].flooded_ticks
+    invariant baseline.tolls.get(village) == chronicle.toll(village)
     invariant every inlet in baseline.water.inlets() { inlet.opening == inlet.handle }
 
     spec before = baseline.water
@@ -238,7 +238,7 @@ pub fn baseline_is_the_rain_alone(river: River, visit: [Actions], village: Size)
     proof water.equal_by_parts(baseline.water, chronicle.exhibit.water)
   }
 
-  baseline.flooded_ticks[village] == chronicle.diaries[village].flooded_ticks
+  baseline.tolls[village] == chronicle.toll(village)
 }
 
 // A village that's called saved never floods if the run goes on with no more rain or turns, for
@@ -246,7 +246,7 @@ pub fn baseline_is_the_rain_alone(river: River, visit: [Actions], village: Size)
 pub fn saved_stays_dry(
   river: River,
   visit: [Actions],
-  unturned: [Size],
+  unturned: [Toll],
   village: Size,
   later_jams: [List<Bool>],
 ) -> Bool {

@@ -3,7 +3,7 @@
 import unicode
 import ./baseline { Baseline }
 import ./chart { Chart }
-import ./chronicle { Chronicle }
+import ./chronicle { Chronicle, Toll }
 import ./diary { Diary, Flood, Spell }
 import ./keeper { Keeper }
 import ./ledger { Ledger }
@@ -15,11 +15,7 @@ import ./water { Water }
 // Runs the script, and returns the report.
 pub fn run(river: River, script: Script) -> Text {
   // This comes first, so that its table is gone before the real one takes up memory.
-  unturned: List<Size>? = if script.has_gate_lines() {
-    flooded_unturned(river, script)
-  } else {
-    none
-  }
+  unturned: List<Toll>? = if script.has_gate_lines() { unturned_tolls(river, script) } else { none }
 
   var chronicle = Chronicle(river), keeper = Keeper(script.orders)
   var chart = Chart(river, script.ticks), ledger = Ledger(river)
@@ -35,18 +31,18 @@ pub fn run(river: River, script: Script) -> Text {
     chart.text(river),
     notices(river, chronicle.diaries, script.ticks),
     ledger.text(script.orders),
-    unturned.map(ticks => outcomes(river, chronicle, ticks)) else "",
+    unturned.map(tolls => outcomes(river, chronicle, tolls)) else "",
     balance(chronicle.exhibit.water),
   ]
 
   sections.filter(section => not section.is_empty()).join("\n")
 }
 
-// Returns how many ticks each village is flooded for, if the rain falls and no gate is turned.
-fn flooded_unturned(river: River, script: Script) -> List<Size> {
+// Returns each village's toll, if the rain falls and no gate is turned.
+fn unturned_tolls(river: River, script: Script) -> List<Toll> {
   var baseline = Baseline(river)
   script.play((_, actions) => baseline.tick(river, actions.rains))
-  baseline.flooded_ticks
+  baseline.tolls
 }
 
 fn notices(river: River, diaries: [Diary], last_tick: Size) -> Text {
@@ -105,57 +101,76 @@ fn describe_ticks(ticks: Size) -> Text {
 }
 
 // Returns a line for each village whose time under water the gates changed.
-fn outcomes(river: River, chronicle: Chronicle, unturned: [Size]) -> Text {
+fn outcomes(river: River, chronicle: Chronicle, unturned: [Toll]) -> Text {
   var lines = ""
   for index, judged in verdicts(chronicle, unturned) {
     found = judged else continue
-    (ticks, against) = (chronicle.diaries[index].flooded_ticks, unturned[index])
-    figures = "flooded for {describe_ticks(ticks)}, against {against} with no gate turned"
-    lines.add("{river.places[river.villages[index].place].name} was {found.words}: {figures}\n")
+    (toll, against) = (chronicle.toll(index), unturned[index])
+    lines.add("{river.places[river.villages[index].place].name} {found.words}: ")
+    lines.add("flooded for {describe_ticks(toll.flooded_ticks)}, ")
+    lines.add("against {against.flooded_ticks} with no gate turned")
+    if found is :shorter_but_deeper | :longer_but_shallower {
+      lines.add("; peak {toll.peak}, against {against.peak}")
+    }
+
+    lines.add("\n")
   }
 
   if lines.is_empty() { "The gates changed no village's time under water\n" } else { lines }
 }
 
-pub table Verdict | words: Str {
-  harmed          | "harmed"
-  helped          | "helped"
-  saved_so_far    | "saved so far"
-  saved           | "saved"
+pub table Verdict      | words: Str {
+  harmed               | "was harmed"
+  longer_but_shallower | "had a longer but shallower flood"
+  shorter_but_deeper   | "had a shorter but deeper flood"
+  helped               | "was helped"
+  saved_so_far         | "was saved so far"
+  saved                | "was saved"
 }
 
 // Judges each village at the end of a run. Its safety is in doubt while its lamp is lit, or any
 // water is still coming to it.
-pub fn verdicts(chronicle: Chronicle, unturned: [Size]) -> List<Verdict?> {
+pub fn verdicts(chronicle: Chronicle, unturned: [Toll]) -> List<Verdict?> {
   spec exhibit = chronicle.exhibit
   claim result.size == chronicle.diaries.size
   claim every index, village in exhibit.controller.river.villages {
     is_in_doubt = exhibit.controller.is_lit(index)
       or routes.water_coming(exhibit.controller.river, exhibit.water)[village.place]
-    result[index] == verdict(chronicle.diaries[index].flooded_ticks, unturned[index], is_in_doubt)
+    result[index] == verdict(chronicle.toll(index), unturned[index], is_in_doubt)
   }
 
   river = chronicle.exhibit.controller.river
   coming = routes.water_coming(river, chronicle.exhibit.water)
   List.filled_by(river.villages.size, index => {
     is_in_doubt = chronicle.exhibit.controller.is_lit(index) or coming[river.villages[index].place]
-    verdict(chronicle.diaries[index].flooded_ticks, unturned[index], is_in_doubt)
+    verdict(chronicle.toll(index), unturned[index], is_in_doubt)
   })
 }
 
-fn verdict(flooded_ticks: Size, unturned_ticks: Size, is_in_doubt: Bool) -> Verdict? {
+fn verdict(toll: Toll, unturned: Toll, is_in_doubt: Bool) -> Verdict? {
   // No harm goes untold, and the gates get no credit that they didn't earn.
-  claim (result == :harmed) == (flooded_ticks > unturned_ticks)
-  claim (result == :helped) == (0 < flooded_ticks < unturned_ticks)
-  claim (result == :saved or result == :saved_so_far) == (0 == flooded_ticks < unturned_ticks)
+  spec is_longer = toll.flooded_ticks > unturned.flooded_ticks
+  spec is_shorter = 0 < toll.flooded_ticks < unturned.flooded_ticks
+  claim (result == :harmed) == (is_longer and toll.peak >= unturned.peak)
+  claim (result == :longer_but_shallower) == (is_longer and toll.peak < unturned.peak)
+  claim (result == :shorter_but_deeper) == (is_shorter and toll.peak > unturned.peak)
+  claim (result == :helped) == (is_shorter and toll.peak <= unturned.peak)
+  claim (result == :saved or result == :saved_so_far)
+    == (0 == toll.flooded_ticks < unturned.flooded_ticks)
 
   // A village isn't called safe while that's in doubt.
   claim if result == :saved { not is_in_doubt }
   claim if result == :saved_so_far { is_in_doubt }
 
-  if flooded_ticks == unturned_ticks { return none }
-  if flooded_ticks > unturned_ticks { return :harmed }
-  if flooded_ticks > 0 { return :helped }
+  if toll.flooded_ticks == unturned.flooded_ticks { return none }
+  if toll.flooded_ticks > unturned.flooded_ticks {
+    return if toll.peak < unturned.peak { :longer_but_shallower } else { :harmed }
+  }
+
+  if toll.flooded_ticks > 0 {
+    return if toll.peak > unturned.peak { :shorter_but_deeper } else { :helped }
+  }
+
   if is_in_doubt { :saved_so_far } else { :saved }
 }
 

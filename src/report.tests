@@ -66,7 +66,7 @@ test "whenever a run ends, a dry village is saved just if the plain model finds 
     keeper.add_turns(edit actions.turns)
     chronicle.tick(actions)
     keeper.watch(chronicle.exhibit.controller)
-    for village, found in verdicts(chronicle, [1, 1]) {
+    for village, found in verdicts(chronicle, [Toll { flooded_ticks: 1, peak: 99 }; 2]) {
       if chronicle.diaries[village].flooded_ticks > 0 { continue }
       expect found == if is_safe[tick - 1][village] { Verdict.saved } else { :saved_so_far }
     }
