@@ -105,3 +105,20 @@ expect_balanced 1000000 4000000
 [ "$(awk -F, 'NR > 1 && $4 != 0 { print $1, $4 }' out)" = '1000000 8' ]
 timeout 30 "$PROGRAM" river script > out || { echo "their report didn't finish"; exit 1; }
 grep -q '^Town  flooded from tick 4 to the end' out
+
+# A long chain of villages behind one dam, with two channels from each to the next. Following
+# each route by itself would never end.
+awk 'BEGIN {
+  print "forecast 0\ntray V0"
+  for (i = 1; i <= 3000; i++) {
+    print "village V" i " bank 0"
+    print "channel V" (i - 1) " to V" i " delay 1 width 9" (i == 1 ? " gate Dam speed 9 open 9" : "")
+    if (i > 1) print "channel V" (i - 1) " to V" i " delay 1 width 9"
+  }
+}' > river
+printf 'run 6001\nat 1 rain V0 9\nat 1 gate Dam 0\n' > script
+timeout 30 "$PROGRAM" river script > out || { echo "a long chain didn't finish"; exit 1; }
+[ "$(grep -c 'was saved:' out)" = 3000 ]
+echo 'at 6001 gate Dam 1' >> script
+timeout 30 "$PROGRAM" river script > out || { echo "a long chain didn't finish"; exit 1; }
+[ "$(grep -c 'was saved so far:' out)" = 3000 ]
