@@ -122,7 +122,7 @@ In each tick the gates that aren't jammed move, places let water into their chan
 
 Of the channels out of a place, those with the highest sill take their water first. Those at the same sill are a fork. Each branch gets its exact share, in proportion to its opening in that tick, rounded down, and the units left over go one each to the branches that lost the largest fractions. So 7 units at openings of 2, 3 and 5 divide as 1, 2 and 4. In a tie, the branch to the place listed first wins, and the sea comes last. To the same place, the shorter delay wins. The order of the channel lines changes no level, lamp or notice.
 
-The controller keeps its own estimate of the river, and corrects it wherever it has a gauge. Its forecast is a copy of that estimate, run ahead with no more rain. All the delay lines are rings in one flat list, and the layout is shared, so a copy is three block moves: about 600 bytes for the example. When the gauges show just what was expected, nothing is copied, and the last forecast is extended by one tick. A million ticks of the example take under half a second with occasional storms, and about 2 seconds in constant rain. A few orders add little to that, though each turn that changes a gauged handle means a new forecast. So does each tick in which a jam holds a gauged gate back, which costs about as much as a tick of rain. To find the figures with no gate turned, the report first runs the rain alone on a second table, which has no controller. That adds up to about a third to its time.
+The controller keeps its own estimate of the river, and corrects it wherever it has a gauge. Its forecast is a copy of that estimate, run ahead with no more rain. All the delay lines are rings in one flat list, and the layout is shared, so a copy is three block moves: about 600 bytes for the example. When the gauges show just what was expected, nothing is copied, and the last forecast is extended by one tick. A million ticks of the example take under half a second with occasional storms, and about 2 seconds in constant rain. A few orders add little to that, though each turn that changes a gauged handle means a new forecast. So does each tick in which a jam holds a gauged gate back, which costs about as much as a tick of rain. To find the figures with no gate turned, the report first runs the rain alone on a second table, which has no controller. That adds up to about a third to its time. It also reads each channel once at the end, to find the water that's still coming, which takes about half a second for a billion ticks of delay.
 
 ## What's proved and what's tested
 The rules below are proved for every river, and for every run that doesn't stop with a panic (a crash). Three jobs that they all rely on are only tested: reading the two files, the loops that call the proved steps in the right order in each tick, and turning the answers into the report and the CSV.

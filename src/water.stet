@@ -133,7 +133,16 @@ pub fn Water.is_carrying(self, channel: ChannelId) -> Bool {
   claim result == @in_transit(channel).any(batch => batch > 0)
 
   line = @lines[channel]
-  @cells[line.start..line.end].any(batch => batch > 0)
+
+  // A loop with no early exit is vectorized, which matters for a long, empty channel.
+  var most: u32 = 0
+  for at in line.start..line.end {
+    invariant (most > 0) == @cells[line.start..at].any(batch => batch > 0)
+
+    most = max(most, @cells[at])
+  }
+
+  most > 0
 }
 
 pub fn Water.floods(self, village: Village) -> Bool { @levels[village.place] > village.bank }
