@@ -55,24 +55,12 @@ pub proof fn no_warning_is_left_out(diary: Diary, tick: Int) {
     flood => flood.spell.first - (flood.notice else 0) <= tick < flood.spell.first
   ) or diary.warnings.any(warning => not warning.is_notice and covers(warning.spell, tick))
 
-  prove was(warned(diary.lit, diary.flooded), tick)
   prove diary.warnings.any(warning => covers(warning.spell, tick))
 
   if diary.warnings.first_where(each => covers(each.spell, tick)) is some(warning)
       and warning.is_notice {
     spec onset = warning.spell.last + 1
-    prove is_whole(warning.spell, warned(diary.lit, diary.flooded))
-    prove every earlier in tick..onset { was_warned(diary.lit, diary.flooded, earlier) } by {
-      prove was(warned(diary.lit, diary.flooded), earlier)
-    }
-
-    prove diary.floods.any(flood => covers(flood.spell, onset))
-    if diary.floods.first_where(each => covers(each.spell, onset)) is some(flood) {
-      prove is_whole(flood.spell, diary.flooded)
-      prove was_warned(diary.lit, diary.flooded, onset - 1)
-      prove flood.spell.first == onset
-      prove onset - (flood.notice else 0) <= tick
-    }
+    prove every earlier in tick..onset { was_warned(diary.lit, diary.flooded, earlier) }
   }
 }
 

@@ -267,6 +267,7 @@ pub fn saved_stays_dry(
   var future = copy chronicle.exhibit.water
   spec coming = routes.water_coming(river, future)
   for jammed in later_jams {
+    // No water finds a new route, so the village never rises.
     invariant routes.is_confined_to(coming, river, future) and not coming[watched.place]
     invariant future.levels[watched.place] <= watched.bank
 

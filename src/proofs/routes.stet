@@ -45,12 +45,7 @@ proof fn never_rises(coming: [Bool], river: River, before: Water, after: Water, 
   claim coming[place] or after.levels[place] <= before.levels[place]
 
   if not coming[place] {
-    prove every id, channel in river.channels {
-      channel.outfall != :place(place) or before.next_to_leave(id) == 0
-    }
-
     prove laws.total_to(river, :place(place), laws.arrived(river, before)) == 0
-    prove laws.total_from(river, place, 0, laws.entered(river, after)) >= 0
   }
 }
 
