@@ -1,24 +1,18 @@
 # Notes
 
-## Open questions
-- Is water coming if it's above the sill of one channel out of its place, but only another channel, whose sill it isn't above, leads to the village? The ticket's words allow either. The program says no: a route begins with the channel whose sill the water is above. The village can't flood from that water, so `saved` is safe either way.
-
 ## Rules that must always hold
 1. All the water poured in is stored, traveling or drained away, to the last unit.
-2. Water takes exactly a channel's delay to pass along it, and a gate never moves faster than its speed.
-3. A village's lamp is lit whenever the forecast crosses its bank, and is dark otherwise.
-4. The forecast never peeks at rain that has yet to fall, or at anything else that no gauge shows.
-5. Copying the river is cheap, and running a copy ahead never disturbs the real one.
-6. The notice reported for a flood is the time that the lamp had really been lit and the village dry, without a break, when the flood began. It never includes a tick under water.
-7. Reordering a river's channel lines never changes a level, a lamp or a notice.
-8. Every branch of a fork gets less than one unit more or less than its exact share.
-9. Replacing each order, where it stands, with `at` lines for its turns changes no level, opening, lamp or notice.
-10. Orders never peek: two visits with the same orders get the same turns from them, and the same lamps, for as long as their gauges have shown the same.
+2. Water takes exactly a channel's delay to pass along it.
+3. A gate never moves faster than its speed, and doesn't move at all in a tick in which it's jammed.
+4. A village's lamp is lit whenever the forecast crosses its bank, and is dark otherwise. With a gauge on every tray and gate in use, jams or not, that's exactly when the village is flooded, or would be within the forecast with no more rain, turns or jams.
+5. Neither the forecast nor an order peeks at rain that has yet to fall, or at anything else that no gauge shows. Two visits with the same orders, or with none, get the same lamps and the same turns from their orders, for as long as their gauges have shown the same.
+6. Copying the river is cheap, and running a copy ahead never disturbs the real one.
+7. The notice reported for a flood is the time that the lamp had really been lit and the village dry, without a break, when the flood began. It never includes a tick under water.
+8. Reordering a river's channel lines never changes a level, a lamp or a notice.
+9. Every branch of a fork gets less than one unit more or less than its exact share.
+10. Replacing each order, where it stands, with `at` lines for its turns changes no level, opening, lamp or notice.
 11. The figures "with no gate turned" are just what the script gives with its orders and gate lines removed, and finding them never disturbs the real run.
-12. A gate's opening never changes in a tick in which it's jammed.
-13. A script with no jam gives the levels, openings and lamps that it gave before there were jams, as quickly.
-14. With a gauge on every tray and gate in use, jams or not, a lamp is lit exactly when its village is flooded, or would be within the forecast with no more rain, turns or jams.
-15. A village called `saved` would never flood if the run went on with no more rain or turns.
+12. A village called `saved` would never flood if the run went on with no more rain or turns.
 
 ## Other rules that a user would notice
 - Water spends at least one tick in each place, on top of the channels' delays.
@@ -30,6 +24,7 @@
 - An overruled turn is still a turn: its order isn't listed as never having acted, and doesn't try again. It's called overruled even if the winning line set the same number.
 - The report compares the run with no gate turned if the script has an order or any `at … gate` line, even one after the run's end.
 - That comparison counts only the flooded ticks and the peaks within the run. Equal ticks get no line, however the peaks differ. A village is only `saved so far` while any water is coming, even too little to flood it, or to get over a sill on the way.
+- A route begins with the channel that the water is in, or whose sill it's above. So water that's only above the sill of a channel to the sea isn't coming to a village, though a higher channel from the same place leads there.
 - A gate is jammed in every tick that any of its jam lines covers, starting with the line's own tick. Its handle can still be set, and once free it moves toward wherever the handle is by then.
 - A jam isn't a turn: it overrules no order, and doesn't bring the comparison with no gate turned.
 - Lines after the run's end are reported before the run's output, and not at all if either file has a mistake. A shower or a jam that starts in time and outlasts the run isn't reported.
