@@ -6,5 +6,6 @@ limits src/main.stet
   only src/controller may use src/water.Water.set_level, src/water.Water.set_inlet
   only src/exhibit, src/baseline may use src/water.Water.pour
   only src/exhibit may use src/water.Water.turn_handle
+  only src/visit may use src/keeper.Keeper.add_turns, src/keeper.Keeper.watch
   only src/report, src/logbook may use src/script.Script.play
   only src/chronicle may use src/diary.Diary.record

@@ -2,12 +2,15 @@
 import ./diary { Diary }
 import ./exhibit { Exhibit, has_acted }
 import ./forecast { after_tick }
+import ./keeper { Keeper }
 import ./river { River }
-import ./script { Actions }
+import ./script { Actions, Order }
+import ./visit { tick_with_orders }
 import ./water { Amount }
 
 pub type Chronicle {
   pub readonly exhibit: Exhibit,
+  pub readonly keeper: Keeper,
   pub readonly diaries: List<Diary>,
   pub readonly peaks: List<Amount>,  // each village's highest level
 }
@@ -16,12 +19,13 @@ pub type Chronicle {
 // For how long a village was flooded in a run, and its highest level.
 pub data Toll { flooded_ticks: Size = 0, peak: Amount = 0 }
 
-pub fn Chronicle.new(river: River) -> Chronicle {
+pub fn Chronicle.new(river: River, orders: [Order]) -> Chronicle {
   claim every diary in result.diaries { diary.lit.is_empty() and diary.flooded.is_empty() }
   claim every peak in result.peaks { peak == 0 }
 
   Chronicle {
     exhibit: Exhibit(river),
+    keeper: Keeper(orders),
     diaries: List.filled(river.villages.size, Diary()),
     peaks: List.filled(river.villages.size, 0),
   }
@@ -32,9 +36,11 @@ pub fn Chronicle.toll(self, village: Size) -> Toll {
   Toll { flooded_ticks: @diaries[village].flooded_ticks, peak: @peaks[village] }
 }
 
-pub fn Chronicle.tick(edit self, actions: Actions) {
-  claim Exhibit.tick.calls.size == 1
-  claim before Exhibit.tick(_, given) { given == actions }
+pub fn Chronicle.tick(edit self, edit actions: Actions) {
+  claim tick_with_orders.calls.size == 1 and Exhibit.tick.calls.size == 1
+  claim before tick_with_orders(_, _, given) { given == old actions }
+  claim actions.rains == old actions.rains and actions.jammed == old actions.jammed
+  claim is_permutation(actions.turns, old actions.turns + old @keeper.due)
   claim after_tick(old @exhibit.controller.river, old @exhibit.water, actions.jammed)
       is some(flowed)
     and has_acted(actions, flowed, @exhibit.water)
@@ -52,7 +58,7 @@ pub fn Chronicle.tick(edit self, actions: Actions) {
     @peaks[index] == max((old @peaks)[index], @exhibit.water.levels[village.place])
   }
 
-  @exhibit.tick(actions)
+  tick_with_orders(edit @exhibit, edit @keeper, edit actions)
   for index, village in @exhibit.controller.river.villages {
     @diaries[index].record(@exhibit.controller.is_lit(index), @exhibit.water.floods(village))
     @peaks[index] = max(@peaks[index], @exhibit.water.levels[village.place])

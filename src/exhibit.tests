@@ -5,6 +5,7 @@ import ./keeper { Keeper }
 import ./model { World }
 import ./river_file
 import ./script
+import ./visit { tick_with_orders }
 
 const valley = """
   tray Hills
@@ -85,9 +86,7 @@ test "with every gauge, a flood is foreseen once it's in range and visitors have
   visit = script.parse(world.script_text(), river)
   var keeper = Keeper(visit.orders)
   visit.play((tick, edit actions) => {
-    keeper.add_turns(edit actions.turns)
-    exhibit.tick(actions)
-    keeper.watch(exhibit.controller)
+    tick_with_orders(edit exhibit, edit keeper, edit actions)
 
     expect exhibit.controller.estimate == exhibit.water
     if actions != Actions {} { last_action = tick }
@@ -114,11 +113,9 @@ fn with_channels_shuffled(river_text: Str, seed: u64) -> Text {
 fn seen(river_text: Str, script_text: Str) -> (List<Text>, List<List<Flood>>) {
   river = river_file.parse(river_text)
   visit = script.parse(script_text, river)
-  var chronicle = Chronicle(river), keeper = Keeper(visit.orders), ticks = List<Text>()
+  var chronicle = Chronicle(river, visit.orders), ticks = List<Text>()
   visit.play((_, edit actions) => {
-    keeper.add_turns(edit actions.turns)
-    chronicle.tick(actions)
-    keeper.watch(chronicle.exhibit.controller)
+    chronicle.tick(edit actions)
     lit = List.filled_by(river.villages.size, index => chronicle.exhibit.controller.is_lit(index))
     ticks.push("{chronicle.exhibit.water.levels} {lit}")
   })

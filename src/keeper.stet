@@ -32,8 +32,10 @@ pub type Keeper {
   pub readonly orders: [Order],
   pub readonly streaks: List<Streak>,  // one for each order
   pub readonly due: List<Turn> = [],   // the turns of the orders that have just fired
+  pub readonly made: List<Turn> = [],  // the turns that were due in the tick just past
 }
   claim @streaks.size == @orders.size
+  claim if @orders.is_empty() { @due.is_empty() }
 
 pub fn Keeper.new(orders: [Order]) -> Keeper {
   claim result.orders == orders and result.due.is_empty()
@@ -44,7 +46,7 @@ pub fn Keeper.new(orders: [Order]) -> Keeper {
 
 // Judges the conditions at the end of a tick, to find the turns that are due in the next.
 pub inline fn Keeper.watch(edit self, controller: Controller) {
-  claim @orders == old @orders
+  claim @orders == old @orders and @made == old @due
   claim every index, order in @orders {
     @streaks[index].held
       == (old @streaks)[index].held + [is_met(order.condition, controller, controller.estimate)]
@@ -55,6 +57,7 @@ pub inline fn Keeper.watch(edit self, controller: Controller) {
 
   for index, order in @orders { @streaks[index].record(holds(order.condition, controller)) }
 
+  swap(edit @made, edit @due)
   @due.clear()
   for index, order in @orders {
     invariant @due == fired(@orders[..index], @streaks)

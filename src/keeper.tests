@@ -1,6 +1,7 @@
 import ./exhibit { Exhibit }
 import ./river_file
 import ./script
+import ./visit { tick_with_orders }
 
 // Hills empties in every tick, so its level is that tick's rain.
 const spillway = """
@@ -24,9 +25,7 @@ fn handles(levels: Str, lines: Str) -> Text {
   visit = script.parse("{text}{lines}\nrun {levels.size}", river)
   var exhibit = Exhibit(river), keeper = Keeper(visit.orders)
   visit.play((_, edit actions) => {
-    keeper.add_turns(edit actions.turns)
-    exhibit.tick(actions)
-    keeper.watch(exhibit.controller)
+    tick_with_orders(edit exhibit, edit keeper, edit actions)
     shown.add_int(exhibit.water.inlet(1).handle)
   })
 

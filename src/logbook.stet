@@ -4,15 +4,14 @@ import ./exhibit { Exhibit }
 import ./keeper { Keeper }
 import ./river { River }
 import ./script { Script }
+import ./visit { tick_with_orders }
 
 // Runs the script, and passes each row to `write` as it's made.
 pub fn run<E>(river: River, script: Script, write: fn([u8]) fails E) {
   write(header(river))
   var exhibit = Exhibit(river), keeper = Keeper(script.orders), row = ""
   script.play((tick, edit actions) => {
-    keeper.add_turns(edit actions.turns)
-    exhibit.tick(actions)
-    keeper.watch(exhibit.controller)
+    tick_with_orders(edit exhibit, edit keeper, edit actions)
     row.clear()
     add_row(edit row, tick, river, exhibit)
     write(row)

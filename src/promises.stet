@@ -5,15 +5,16 @@ part proofs/promises
 
 import ./baseline { Baseline }
 import ./chronicle { Chronicle, Toll }
-import ./exhibit { Exhibit, handle_after, has_acted }
+import ./exhibit { Exhibit, has_acted }
 import ./forecast { after_tick, floods_after, left_alone }
 import ./gauges { Reading, is_estimate, is_true_reading }
-import ./keeper { Keeper, are_by_line, is_met, same_turns }
+import ./keeper { Keeper, same_turns }
 import ./laws
 import ./report
 import ./river { ChannelId, Gauge, River }
 import ./routes
-import ./script { Actions, Order, Turn }
+import ./script { Actions, Order }
+import ./visit { tick_with_orders }
 import ./water { Water }
 
 // The water that has just entered a channel is the batch that leaves it exactly `delay` ticks
@@ -84,8 +85,9 @@ pub fn orders_never_peek(
     }
 
     spec before = one.controller.estimate
-    tick_with_orders(edit one, edit one_keeper, visit[tick])
-    tick_with_orders(edit other, edit other_keeper, other_visit[tick])
+    var actions = copy visit[tick], other_actions = copy other_visit[tick]
+    tick_with_orders(edit one, edit one_keeper, edit actions)
+    tick_with_orders(edit other, edit other_keeper, edit other_actions)
     shown = readings(one)
     if shown != readings(other) { return true }
 
@@ -104,59 +106,6 @@ pub fn orders_never_peek(
   }
 
   true
-}
-
-// One tick, as the report and the CSV run it.
-fn tick_with_orders(edit exhibit: Exhibit, edit keeper: Keeper, take actions: Actions) {
-  // Though the keeper can't see the real water, an order on a gauge goes by the real level.
-  claim every index, order in keeper.orders {
-    can_see = match order.condition {
-      :lit(_) | :dark(_) => true
-      :above(place, _) | :below(place, _) => exhibit.controller.river.gauges.has(:level(place))
-    }
-
-    if can_see {
-      keeper.streaks[index].held.last()
-        == is_met(order.condition, exhibit.controller, exhibit.water)
-    }
-  }
-
-  // Of all the lines that set a gate, whether `at` or `when`, the last in the file wins.
-  spec turns = old actions.turns + old keeper.due
-  claim if are_by_line(old actions.turns) {
-    every turn in turns {
-      if is_last(turn, turns) and exhibit.water.inlets().get(turn.channel) is some(inlet) {
-        inlet.handle == turn.handle
-      }
-    }
-  }
-
-  // Each order is judged once, by the controller alone.
-  claim keeper.orders == old keeper.orders and every index, order in keeper.orders {
-    keeper.streaks[index].held
-      == (old keeper.streaks)[index].held
-        + [is_met(order.condition, exhibit.controller, exhibit.controller.estimate)]
-  }
-
-  keeper.add_turns(edit actions.turns)
-  prove every turn in turns {
-    if are_by_line(actions.turns) and is_last(turn, turns) {
-      every handle: u32 {
-        handle_after(actions.turns, turn.channel, handle) == turn.handle
-      }
-    }
-  } by {
-    last_line_wins(actions.turns, turn)
-  }
-
-  exhibit.tick(actions)
-  keeper.watch(exhibit.controller)
-}
-
-spec fn is_last(turn: Turn, turns: [Turn]) -> Bool {
-  every other in turns {
-    other == turn or other.channel != turn.channel or other.line_number < turn.line_number
-  }
 }
 
 // If there's a gauge on every tray and gate that visitors use, no flood is missed and no alarm is
@@ -225,15 +174,18 @@ pub fn baseline_is_the_rain_alone(river: River, visit: [Actions], village: Size)
   require village < river.villages.size
   claim result
 
-  var baseline = Baseline(river), chronicle = Chronicle(river)
+  var baseline = Baseline(river), chronicle = Chronicle(river, [])
   for actions in visit {
+    invariant chronicle.keeper.orders.is_empty()
     invariant baseline.water == chronicle.exhibit.water
     invariant baseline.tolls.get(village) == chronicle.toll(village)
     invariant every inlet in baseline.water.inlets() { inlet.opening == inlet.handle }
 
     spec before = baseline.water
     baseline.tick(river, actions.rains)
-    chronicle.tick(Actions { rains: copy actions.rains, jammed: copy actions.jammed })
+    var no_turns = Actions { rains: copy actions.rains, jammed: copy actions.jammed }
+    chronicle.tick(edit no_turns)
+    prove no_turns.turns.is_empty()
     proof water.idle_jams_change_nothing(river, before, actions.jammed)
     proof water.equal_by_parts(baseline.water, chronicle.exhibit.water)
   }
@@ -245,6 +197,7 @@ pub fn baseline_is_the_rain_alone(river: River, visit: [Actions], village: Size)
 // however long, and whichever gates are jammed in each of those ticks.
 pub fn saved_stays_dry(
   river: River,
+  orders: [Order],
   visit: [Actions],
   unturned: [Toll],
   village: Size,
@@ -253,13 +206,14 @@ pub fn saved_stays_dry(
   require village < river.villages.size
   claim result
 
-  var chronicle = Chronicle(river)
+  var chronicle = Chronicle(river, orders)
   spec watched = river.villages[village]
-  for actions in visit {
+  for scripted in visit {
     invariant chronicle.diaries[village].flooded_ticks > 0
       or chronicle.exhibit.water.levels[watched.place] <= watched.bank
 
-    chronicle.tick(actions)
+    var actions = copy scripted
+    chronicle.tick(edit actions)
   }
 
   if report.verdicts(chronicle, unturned)[village] != :saved { return true }

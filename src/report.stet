@@ -5,7 +5,6 @@ import ./baseline { Baseline }
 import ./chart { Chart }
 import ./chronicle { Chronicle, Toll }
 import ./diary { Diary, Flood, Spell }
-import ./keeper { Keeper }
 import ./ledger { Ledger }
 import ./river { River }
 import ./routes
@@ -17,14 +16,12 @@ pub fn run(river: River, script: Script) -> Text {
   // This comes first, so that its table is gone before the real one takes up memory.
   unturned: List<Toll>? = if script.has_gate_lines() { unturned_tolls(river, script) } else { none }
 
-  var chronicle = Chronicle(river), keeper = Keeper(script.orders)
+  var chronicle = Chronicle(river, script.orders)
   var chart = Chart(river, script.ticks), ledger = Ledger(river)
   script.play((tick, edit actions) => {
-    keeper.add_turns(edit actions.turns)
-    ledger.record(river, tick, keeper.due, actions.turns)
-    chronicle.tick(actions)
+    chronicle.tick(edit actions)
+    ledger.record(river, tick, chronicle.keeper.made, actions.turns)
     chart.record(river, tick, actions, chronicle.exhibit)
-    keeper.watch(chronicle.exhibit.controller)
   })
 
   sections = [

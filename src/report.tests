@@ -61,11 +61,9 @@ test "whenever a run ends, a dry village is saved just if the plain model finds 
   river = river_file.parse(world.river_text())
   visit = script.parse(world.script_text(), river)
   is_safe = world.expected_safety()
-  var chronicle = Chronicle(river), keeper = Keeper(visit.orders)
+  var chronicle = Chronicle(river, visit.orders)
   visit.play((tick, edit actions) => {
-    keeper.add_turns(edit actions.turns)
-    chronicle.tick(actions)
-    keeper.watch(chronicle.exhibit.controller)
+    chronicle.tick(edit actions)
     for village, found in verdicts(chronicle, [Toll { flooded_ticks: 1, peak: 99 }; 2]) {
       if chronicle.diaries[village].flooded_ticks > 0 { continue }
       expect found == if is_safe[tick - 1][village] { Verdict.saved } else { :saved_so_far }

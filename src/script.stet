@@ -71,7 +71,7 @@ spec fn is_jammed_at(events: [Event], channel: Int, tick: Int) -> Bool {
 }
 
 // Calls `on_tick` for each tick of the run, with what the `at` lines do in it. The first is tick 1.
-// The orders' turns depend on the run, so `on_tick` adds those, from a Keeper.
+// The orders' turns depend on the run, so `on_tick` adds those, by `tick_with_orders`.
 pub fn Script.play<E>(self, on_tick: fn(Size, edit Actions) fails E) {
   var playhead = Playhead(self)
   for tick in 1..=Int(@ticks) {

@@ -33,11 +33,3 @@ proof fn same_estimate(
     is_estimate(river.gauges, expected, real_b, b)
   claim a == b
 }
-
-proof fn last_line_wins(turns: [Turn], turn: Turn) {
-  claim if are_by_line(turns) and turns.has(turn) and is_last(turn, turns) {
-    every handle: u32 { handle_after(turns, turn.channel, handle) == turn.handle }
-  }
-
-  if not turns.is_empty() { last_line_wins(turns[..turns.size - 1], turn) }
-}
