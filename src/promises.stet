@@ -1,6 +1,6 @@
-// Rules about a whole visit. Nothing calls these functions. Each runs the real exhibit, and is
-// proved to return true for every river, every state of it, and whatever visitors do. A visit is
-// what they do in each tick.
+// The promises about a whole visit, which is what visitors do in each tick. Nothing calls the
+// functions in this file. Each runs the real exhibit, and is proved to return true for every river
+// and whatever visitors do. Their helpers are in proofs/promises.stet.
 part proofs/promises
 
 import ./baseline { Baseline }
@@ -34,39 +34,11 @@ pub fn takes_its_delay(edit exhibit: Exhibit, id: ChannelId, visit: [Actions]) -
   proof_only(exhibit.water.next_to_leave(id) == entered)
 }
 
-// Two visits light the same lamps for as long as their gauges have shown the same, however else
-// they differ: in rain that has yet to fall, or in rain and gates that no gauge has seen.
-pub fn never_peeks(river: River, visit: [Actions], other_visit: [Actions]) -> Bool {
-  claim result
-
-  var one = Exhibit(river), other = Exhibit(river)
-  for tick in 0..min(visit.size, other_visit.size) {
-    // The lamps go by the estimate alone, and the two estimates never part.
-    invariant one.controller.estimate == other.controller.estimate
-
-    spec before = one.controller.estimate
-    one.tick(visit[tick])
-    other.tick(other_visit[tick])
-    shown = readings(one)
-    if shown != readings(other) { return true }
-
-    // Both estimates are made from the same one, and the same readings.
-    proof same_at_gauges(river.gauges, shown, one.water, other.water)
-    prove one.controller.held == other.controller.held
-    spec expected = after_tick(river, before, one.controller.held) else before
-    proof same_estimate(
-      river, expected, one.water, other.water, one.controller.estimate, other.controller.estimate,
-    )
-    for village in 0..river.villages.size {
-      if one.controller.is_lit(village) != other.controller.is_lit(village) { return false }
-    }
-  }
-
-  true
-}
-
-// The same goes for two visits with the same orders, and they get the same turns from them too.
-pub fn orders_never_peek(
+// The forecast never peeks, and nor do the orders. Two visits with the same orders, or with none,
+// light the same lamps and get the same turns from those orders for as long as their gauges have
+// shown the same. That's so however else they differ: in rain that has yet to fall, or in rain and
+// gates that no gauge has seen.
+pub fn never_peeks(
   river: River,
   orders: [Order],
   visit: [Actions],
@@ -77,6 +49,7 @@ pub fn orders_never_peek(
   var one = Exhibit(river), other = Exhibit(river)
   var one_keeper = Keeper(orders), other_keeper = Keeper(orders)
   for tick in 0..min(visit.size, other_visit.size) {
+    // The lamps go by the estimate alone, and the two estimates never part.
     invariant one.controller.estimate == other.controller.estimate
 
     // The orders go by the estimate alone, so both keepers have judged every tick alike.
@@ -91,6 +64,7 @@ pub fn orders_never_peek(
     shown = readings(one)
     if shown != readings(other) { return true }
 
+    // Both estimates are made from the same one, and the same readings.
     proof same_at_gauges(river.gauges, shown, one.water, other.water)
     prove one.controller.held == other.controller.held
     spec expected = after_tick(river, before, one.controller.held) else before
@@ -136,36 +110,6 @@ pub fn foresees_floods(river: River, visit: [Actions], village: Size) -> Bool {
   }
 
   exhibit.controller.is_lit(village) == will_flood
-}
-
-// Whether the estimate is the real river, and no gate without a gauge has anywhere to go, so that
-// no jam can hold one back unseen.
-spec fn is_in_step(exhibit: Exhibit) -> Bool {
-  exhibit.controller.estimate == exhibit.water and every id, inlet in exhibit.water.inlets() {
-    exhibit.controller.river.gauges.has(:gate(id)) or inlet.opening == inlet.handle
-  }
-}
-
-fn tick_in_step(edit exhibit: Exhibit, actions: Actions) {
-  proved require is_in_step(exhibit), is_gauged(exhibit.controller.river, actions)
-  claim is_in_step(exhibit) and identical(exhibit.controller.river, old exhibit.controller.river)
-
-  river = exhibit.controller.river
-  spec before = exhibit.water
-  exhibit.tick(actions)
-  spec flowed = after_tick(river, before, actions.jammed) else before
-  prove has_acted(actions, flowed, exhibit.water)
-  prove laws.gates_moved(river, actions.jammed, before, flowed)
-  prove every id, inlet in exhibit.water.inlets() {
-    river.gauges.has(:gate(id)) or (inlet == flowed.inlets()[id] and inlet == before.inlets()[id])
-  }
-
-  prove every place, level in exhibit.water.levels {
-    river.gauges.has(:level(place)) or flowed.levels[place] == level
-  }
-
-  proof water.same_holds_same_tick(river, before, actions.jammed, exhibit.controller.held)
-  proof water.equal_by_parts(exhibit.controller.estimate, exhibit.water)
 }
 
 // The figures with no gate turned are just what a real run gives, with the same rain and jams and
@@ -232,17 +176,4 @@ pub fn saved_stays_dry(
   }
 
   true
-}
-
-fn is_gauged(river: River, actions: Actions) -> Bool {
-  actions.rains.all(rain => river.gauges.has(:level(rain.tray)))
-    and actions.turns.all(turn => river.gauges.has(:gate(turn.channel)))
-}
-
-fn readings(exhibit: Exhibit) -> List<Reading> {
-  claim are_readings(result, exhibit.controller.river.gauges, exhibit.water)
-
-  var shown = gauges.blank_readings(exhibit.controller.river.gauges)
-  gauges.read_all(exhibit.controller.river.gauges, exhibit.water, edit shown)
-  shown
 }

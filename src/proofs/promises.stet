@@ -1,5 +1,20 @@
-// Why the same readings give the same estimate.
+// The helpers of the promises: two terms that they use, and then the steps that prove them.
 part of promises
+
+// Whether there's a gauge on every tray and gate that these actions use.
+fn is_gauged(river: River, actions: Actions) -> Bool {
+  actions.rains.all(rain => river.gauges.has(:level(rain.tray)))
+    and actions.turns.all(turn => river.gauges.has(:gate(turn.channel)))
+}
+
+// Returns what each gauge shows.
+fn readings(exhibit: Exhibit) -> List<Reading> {
+  claim are_readings(result, exhibit.controller.river.gauges, exhibit.water)
+
+  var shown = gauges.blank_readings(exhibit.controller.river.gauges)
+  gauges.read_all(exhibit.controller.river.gauges, exhibit.water, edit shown)
+  shown
+}
 
 spec fn are_readings(shown: [Reading], gauges: [Gauge], water: Water) -> Bool {
   shown.size == gauges.size
@@ -20,6 +35,7 @@ proof fn same_at_gauges(gauges: [Gauge], shown: [Reading], a: Water, b: Water) {
   claim are_same_at(gauges, a, b)
 }
 
+// The same readings give the same estimate.
 proof fn same_estimate(
   river: River,
   expected: Water,
@@ -32,4 +48,34 @@ proof fn same_estimate(
   require is_estimate(river.gauges, expected, real_a, a),
     is_estimate(river.gauges, expected, real_b, b)
   claim a == b
+}
+
+// Whether the estimate is the real river, and no gate without a gauge has anywhere to go, so that
+// no jam can hold one back unseen.
+spec fn is_in_step(exhibit: Exhibit) -> Bool {
+  exhibit.controller.estimate == exhibit.water and every id, inlet in exhibit.water.inlets() {
+    exhibit.controller.river.gauges.has(:gate(id)) or inlet.opening == inlet.handle
+  }
+}
+
+fn tick_in_step(edit exhibit: Exhibit, actions: Actions) {
+  proved require is_in_step(exhibit), is_gauged(exhibit.controller.river, actions)
+  claim is_in_step(exhibit) and identical(exhibit.controller.river, old exhibit.controller.river)
+
+  river = exhibit.controller.river
+  spec before = exhibit.water
+  exhibit.tick(actions)
+  spec flowed = after_tick(river, before, actions.jammed) else before
+  prove has_acted(actions, flowed, exhibit.water)
+  prove laws.gates_moved(river, actions.jammed, before, flowed)
+  prove every id, inlet in exhibit.water.inlets() {
+    river.gauges.has(:gate(id)) or (inlet == flowed.inlets()[id] and inlet == before.inlets()[id])
+  }
+
+  prove every place, level in exhibit.water.levels {
+    river.gauges.has(:level(place)) or flowed.levels[place] == level
+  }
+
+  proof water.same_holds_same_tick(river, before, actions.jammed, exhibit.controller.held)
+  proof water.equal_by_parts(exhibit.controller.estimate, exhibit.water)
 }
