@@ -13,14 +13,34 @@ const brook = """
 
 const shower = "run 6\nat 1 rain Hills 10\nat 4 gate Drain 4"
 
-fn with_brook(scene: fn()) {
-  scenarios.run(main, autostart: false, files: [("brook", brook)], scene)
+// Runs the scene on a machine that has the program, and no files.
+fn on_new_machine(scene: fn()) { scenarios.run(main, autostart: false, scene) }
+
+// Runs the program on a river, with the script on standard input.
+fn run_program(river_text: Str, script_text: Str, options: Str) -> CommandResult {
+  var outcome = CommandResult {}
+  on_new_machine(() => {
+    write_file("river", river_text)
+    outcome = run_command("river - {options}", input: script_text)
+  })
+
+  outcome
 }
 
-// Runs a script, from standard input, on a river.
-fn run_on(river_text: Str, script_text: Str, options: Str = "--csv") -> CommandResult {
-  write_file("river", river_text)
-  run_command("river - {options}", input: script_text)
+fn run_for_report(river_text: Str, script_text: Str) -> CommandResult {
+  run_program(river_text, script_text, "")
+}
+
+fn run_for_csv(river_text: Str, script_text: Str) -> CommandResult {
+  run_program(river_text, script_text, "--csv")
+}
+
+// The outcome of a run that succeeds.
+fn printed(stdout: Str, stderr: Str = "") -> CommandResult { CommandResult { stdout, stderr } }
+
+fn late_line_message(line_number: Int, tick: Int) -> Text {
+  message = "tick {tick} is after the run's end, so this line does nothing"
+  "rivergate: script, line {line_number}: {message}\n"
 }
 
 fn refusal(exit_code: u8, message: Str) -> CommandResult {
@@ -39,9 +59,7 @@ test "the numbers of a run, worked by hand" with scenarios {
 
     """
 
-  with_brook(() => {
-    expect run_command("brook - --csv", input: shower) == CommandResult { stdout: expected }
-  })
+  expect run_for_csv(brook, shower) == printed(expected)
 }
 
 test "the report of the same run" with scenarios {
@@ -63,9 +81,7 @@ test "the report of the same run" with scenarios {
 
     """
 
-  with_brook(() => {
-    expect run_command("brook -", input: shower) == CommandResult { stdout: expected }
-  })
+  expect run_for_report(brook, shower) == printed(expected)
 }
 
 test "ditches don't rob the river" with scenarios {
@@ -93,9 +109,7 @@ test "ditches don't rob the river" with scenarios {
 
     """
 
-  with_brook(() => {
-    expect run_on(river, visit) == CommandResult { stdout: expected }
-  })
+  expect run_for_csv(river, visit) == printed(expected)
 }
 
 test "a fork divides by each tick's openings, after a higher sill" with scenarios {
@@ -126,9 +140,7 @@ test "a fork divides by each tick's openings, after a higher sill" with scenario
 
     """
 
-  with_brook(() => {
-    expect run_on(river, visit) == CommandResult { stdout: expected }
-  })
+  expect run_for_csv(river, visit) == printed(expected)
 }
 
 test "a tie goes to the place listed first, then the shorter delay, and the sea is last"
@@ -160,9 +172,7 @@ test "a tie goes to the place listed first, then the shorter delay, and the sea 
 
     """
 
-  with_brook(() => {
-    expect run_on(river, visit) == CommandResult { stdout: expected }
-  })
+  expect run_for_csv(river, visit) == printed(expected)
 }
 
 test "a # inside a word doesn't begin a comment" with scenarios {
@@ -186,16 +196,12 @@ test "a # inside a word doesn't begin a comment" with scenarios {
 
     """
 
-  with_brook(() => {
-    expect run_on(river, visit) == CommandResult { stdout: expected }
-  })
+  expect run_for_csv(river, visit) == printed(expected)
 }
 
 test "a number with a # in it is refused" with scenarios {
   message = "script, line 2: expected a whole number from 0 to 4294967295, but found '9#x'"
-  with_brook(() => {
-    expect run_on(brook, "run 4\nat 1 rain Hills 9#x for 3") == refusal(1, message)
-  })
+  expect run_for_csv(brook, "run 4\nat 1 rain Hills 9#x for 3") == refusal(1, message)
 }
 
 test "Bangla numbers and pasted spaces are read, and digits in names stay as typed" with scenarios {
@@ -218,17 +224,9 @@ test "Bangla numbers and pasted spaces are read, and digits in names stay as typ
     """
 
   mixed = "script, line 2: expected a whole number from 0 to 4294967295, but found '1৪'"
-  with_brook(() => {
-    expect run_on(river, "run ৫\nat ১ rain\u{a0}পাহাড়১ ৬ for 2")
-      == CommandResult { stdout: expected }
-    expect run_on(brook, "run 4\nat 1 rain Hills 1৪") == refusal(1, mixed)
-    expect run_on(brook, "run ৪\nat ১১ rain Hills ৯").stderr == too_late(2, 11)
-  })
-}
-
-fn too_late(line_number: Int, tick: Int) -> Text {
-  message = "tick {tick} is after the run's end, so this line does nothing"
-  "rivergate: script, line {line_number}: {message}\n"
+  expect run_for_csv(river, "run ৫\nat ১ rain\u{a0}পাহাড়১ ৬ for 2") == printed(expected)
+  expect run_for_csv(brook, "run 4\nat 1 rain Hills 1৪") == refusal(1, mixed)
+  expect run_for_csv(brook, "run ৪\nat ১১ rain Hills ৯").stderr == late_line_message(2, 11)
 }
 
 test "a line after the run's end is reported, but not a shower that outlasts it" with scenarios {
@@ -242,10 +240,8 @@ test "a line after the run's end is reported, but not a shower that outlasts it"
 
     """
 
-  with_brook(() => {
-    expect run_on(river, "run 4\nat 11 rain Hills 9\nat 4 rain Hills 2 for 5")
-      == CommandResult { stdout: expected, stderr: too_late(2, 11) }
-  })
+  expect run_for_csv(river, "run 4\nat 11 rain Hills 9\nat 4 rain Hills 2 for 5")
+    == printed(expected, stderr: late_line_message(2, 11))
 }
 
 type Tick = Int where 1 <= it <= 8
@@ -266,38 +262,38 @@ test "every line is either played or reported, in the file's order" (
     }
 
     whole.add(text)
-    if tick <= last_tick { in_time.add(text) } else { reports.add(too_late(index + 1, tick)) }
+    if tick <= last_tick {
+      in_time.add(text)
+    } else {
+      reports.add(late_line_message(index + 1, tick))
+    }
   }
 
   options = if is_csv { "--csv" } else { "" }
-  with_brook(() => {
-    var played = run_on(brook, "{in_time}run {last_tick}", options).stdout
+  var played = run_program(brook, "{in_time}run {last_tick}", options).stdout
 
-    // Any gate line brings the report's comparison, even one that comes too late to play.
-    if lines.any(line => line is :turn(_)) and not in_time.contains("gate") {
-      played = played.replace("Water:", "The gates changed no village's time under water\n\nWater:")
-    }
+  // Any gate line brings the report's comparison, even one that comes too late to play.
+  if lines.any(line => line is :turn(_)) and not in_time.contains("gate") {
+    played = played.replace("Water:", "The gates changed no village's time under water\n\nWater:")
+  }
 
-    expect run_on(brook, "{whole}run {last_tick}", options)
-      == CommandResult { stdout: played, stderr: reports }
-  })
+  expect run_program(brook, "{whole}run {last_tick}", options) == printed(played, stderr: reports)
 }
 
 test "a mistake is reported alone, without the lines after the run's end" with scenarios {
   late = "at 4294967295 gate Drain 1"
   deluge = "at 1 rain Hills 4294967295 for 4294967294"
-  with_brook(() => {
-    expect run_on(brook, "run 4\n{late}\nat 12 rain Town 2")
-      == refusal(1, "script, line 3: no tray is named 'Town'")
-    expect run_on(brook, "run 4294967294\n{late}\n{deluge}")
-      == refusal(1, "this run could have too much water to count")
-    expect run_on("pond A\npond A", "run 4\n{late}")
-      == refusal(1, "river, line 2: the name 'A' is taken")
-  })
+  expect run_for_csv(brook, "run 4\n{late}\nat 12 rain Town 2")
+    == refusal(1, "script, line 3: no tray is named 'Town'")
+  expect run_for_csv(brook, "run 4294967294\n{late}\n{deluge}")
+    == refusal(1, "this run could have too much water to count")
+  expect run_for_csv("pond A\npond A", "run 4\n{late}")
+    == refusal(1, "river, line 2: the name 'A' is taken")
 }
 
 test "bad input is refused, with its place" with scenarios {
-  with_brook(() => {
+  on_new_machine(() => {
+    write_file("brook", brook)
     write_file("binary", [u8(255)])
     write_file("twins", "pond A\npond A")
     expect run_command("gone -") == refusal(2, "\"gone\": no such file or folder")
@@ -404,18 +400,14 @@ test "orders work a drain by its pond's level, again and again" with scenarios {
 
     """
 
-  with_brook(() => {
-    expect run_on(beel, visit) == CommandResult { stdout: expected }
-  })
+  expect run_for_csv(beel, visit) == printed(expected)
 }
 
 test "an order that can't be judged is refused, with its line" with scenarios {
-  with_brook(() => {
-    expect run_on(two_villages, "run 9\nwhen Upper above 4 gate Cut 6")
-      == refusal(1, "script, line 2: no place with a gauge is named 'Upper'")
-    expect run_on(beel, "run 9\nat 1 rain Hills 4\nwhen Beel lit gate Drain 6")
-      == refusal(1, "script, line 3: no village is named 'Beel'")
-  })
+  expect run_for_csv(two_villages, "run 9\nwhen Upper above 4 gate Cut 6")
+    == refusal(1, "script, line 2: no place with a gauge is named 'Upper'")
+  expect run_for_csv(beel, "run 9\nat 1 rain Hills 4\nwhen Beel lit gate Drain 6")
+    == refusal(1, "script, line 3: no village is named 'Beel'")
 }
 
 test "the report lists turns, overruled turns and orders that never acted" with scenarios {
@@ -458,9 +450,7 @@ test "the report lists turns, overruled turns and orders that never acted" with 
 
     """
 
-  with_brook(() => {
-    expect run_on(two_villages, visit, "") == CommandResult { stdout: expected }
-  })
+  expect run_for_report(two_villages, visit) == printed(expected)
 }
 
 test "an at line's gate can help one village and harm another" with scenarios {
@@ -493,9 +483,7 @@ test "an at line's gate can help one village and harm another" with scenarios {
 
     """
 
-  with_brook(() => {
-    expect run_on(two_villages, visit, "") == CommandResult { stdout: expected }
-  })
+  expect run_for_report(two_villages, visit) == printed(expected)
 }
 
 test "a village whose lamp ends lit is only saved so far" with scenarios {
@@ -536,9 +524,7 @@ test "a village whose lamp ends lit is only saved so far" with scenarios {
 
     """
 
-  with_brook(() => {
-    expect run_on(river, visit, "") == CommandResult { stdout: expected }
-  })
+  expect run_for_report(river, visit) == printed(expected)
 }
 
 test "the words of an order can all be names" with scenarios {
@@ -580,9 +566,7 @@ test "the words of an order can all be names" with scenarios {
 
     """
 
-  with_brook(() => {
-    expect run_on(river, visit, "") == CommandResult { stdout: expected }
-  })
+  expect run_for_report(river, visit) == printed(expected)
 }
 
 const sluice = """
@@ -624,9 +608,7 @@ test "a jammed gate keeps its opening, and water still passes" with scenarios {
 
     """
 
-  with_brook(() => {
-    expect run_on(sluice, visit) == CommandResult { stdout: expected }
-  })
+  expect run_for_csv(sluice, visit) == printed(expected)
 }
 
 test "a jammed gate's handle can be set, and it goes there once it's free" with scenarios {
@@ -654,9 +636,7 @@ test "a jammed gate's handle can be set, and it goes there once it's free" with 
 
     """
 
-  with_brook(() => {
-    expect run_on(sluice, visit) == CommandResult { stdout: expected }
-  })
+  expect run_for_csv(sluice, visit) == printed(expected)
 }
 
 test "each gate is jammed in every tick that any of its lines covers" with scenarios {
@@ -696,9 +676,7 @@ test "each gate is jammed in every tick that any of its lines covers" with scena
 
     """
 
-  with_brook(() => {
-    expect run_on(river, visit) == CommandResult { stdout: expected }
-  })
+  expect run_for_csv(river, visit) == printed(expected)
 }
 
 test "an order's turn of a jammed gate is listed as usual" with scenarios {
@@ -729,9 +707,7 @@ test "an order's turn of a jammed gate is listed as usual" with scenarios {
 
     """
 
-  with_brook(() => {
-    expect run_on(drained_town, visit, "") == CommandResult { stdout: expected }
-  })
+  expect run_for_report(drained_town, visit) == printed(expected)
 }
 
 test "jams bring no comparison, and one after the run's end is reported" with scenarios {
@@ -758,19 +734,14 @@ test "jams bring no comparison, and one after the run's end is reported" with sc
 
     """
 
-  with_brook(() => {
-    expect run_on(drained_town, visit, "")
-      == CommandResult { stdout: expected, stderr: too_late(4, 7) }
-  })
+  expect run_for_report(drained_town, visit) == printed(expected, stderr: late_line_message(4, 7))
 }
 
 test "a jam of no gate, or for no ticks, is refused with its line" with scenarios {
-  with_brook(() => {
-    expect run_on(sluice, "run 3\nat 1 jam Hill for 2")
-      == refusal(1, "script, line 2: no gate is named 'Hill'")
-    expect run_on(sluice, "run 3\nat 1 rain Hill 5\nat 1 jam Sluice for 0")
-      == refusal(1, "script, line 3: expected a whole number from 1 to 4294967295, but found '0'")
-  })
+  expect run_for_csv(sluice, "run 3\nat 1 jam Hill for 2")
+    == refusal(1, "script, line 2: no gate is named 'Hill'")
+  expect run_for_csv(sluice, "run 3\nat 1 rain Hill 5\nat 1 jam Sluice for 0")
+    == refusal(1, "script, line 3: expected a whole number from 1 to 4294967295, but found '0'")
 }
 
 const surma: Str = embed "../examples/surma.river"
@@ -817,9 +788,7 @@ test "a flood that a jam lets through is foreseen" with scenarios {
 
     """
 
-  with_brook(() => {
-    expect run_on(surma, visit, "") == CommandResult { stdout: expected }
-  })
+  expect run_for_report(surma, visit) == printed(expected)
 }
 
 test "water that a jam kept back warns nobody once the gate is to stay shut" with scenarios {
@@ -858,9 +827,7 @@ test "water that a jam kept back warns nobody once the gate is to stay shut" wit
 
     """
 
-  with_brook(() => {
-    expect run_on(river, visit, "") == CommandResult { stdout: expected }
-  })
+  expect run_for_report(river, visit) == printed(expected)
 }
 
 test "the forecast expects a jammed gate to move in the next tick" with scenarios {
@@ -907,9 +874,7 @@ test "the forecast expects a jammed gate to move in the next tick" with scenario
 
     """
 
-  with_brook(() => {
-    expect run_on(surma, visit, "") == CommandResult { stdout: expected }
-  })
+  expect run_for_report(surma, visit) == printed(expected)
 }
 
 const short_reach = """
@@ -944,9 +909,7 @@ test "a second flood's notice doesn't count the first" with scenarios {
 
     """
 
-  with_brook(() => {
-    expect run_on(short_reach, visit, "") == CommandResult { stdout: expected }
-  })
+  expect run_for_report(short_reach, visit) == printed(expected)
 }
 
 test "a flood that's on its way gets a line, even straight after another" with scenarios {
@@ -972,9 +935,7 @@ test "a flood that's on its way gets a line, even straight after another" with s
 
     """
 
-  with_brook(() => {
-    expect run_on(short_reach, visit, "") == CommandResult { stdout: expected }
-  })
+  expect run_for_report(short_reach, visit) == printed(expected)
 }
 
 test "a village is only saved so far while water is still coming" with scenarios {
@@ -1044,9 +1005,7 @@ test "a village is only saved so far while water is still coming" with scenarios
 
     """
 
-  with_brook(() => {
-    expect run_on(river, visit, "") == CommandResult { stdout: expected }
-  })
+  expect run_for_report(river, visit) == printed(expected)
 }
 
 test "a shorter but deeper flood isn't called help" with scenarios {
@@ -1085,9 +1044,7 @@ test "a shorter but deeper flood isn't called help" with scenarios {
 
     """
 
-  with_brook(() => {
-    expect run_on(river, visit, "") == CommandResult { stdout: expected }
-  })
+  expect run_for_report(river, visit) == printed(expected)
 }
 
 test "a longer but shallower flood isn't called harm, but one just as deep is" with scenarios {
@@ -1140,7 +1097,5 @@ test "a longer but shallower flood isn't called harm, but one just as deep is" w
 
     """
 
-  with_brook(() => {
-    expect run_on(river, visit, "") == CommandResult { stdout: expected }
-  })
+  expect run_for_report(river, visit) == printed(expected)
 }
