@@ -1,23 +1,13 @@
-// These tests run the real main on a simulated machine.
+// Runs the real main on a simulated machine. This file has the helpers and one whole run, and
+// end_to_end/ has a file of tests for each subject.
 import server/scenarios { CommandResult, run_command, write_file }
-
-const brook = """
-  tray Hills
-  village Town bank 5
-  channel Hills to Town delay 2 width 9
-  channel Town to sea delay 1 width 4 gate Drain speed 2
-  gauge Hills
-  gauge Drain
-  forecast 2
-  """
-
-const shower = "run 6\nat 1 rain Hills 10\nat 4 gate Drain 4"
+import ./rivers { brook, surma, two_villages }
 
 // Runs the scene on a machine that has the program, and no files.
-fn on_new_machine(scene: fn()) { scenarios.run(main, autostart: false, scene) }
+pub fn on_new_machine(scene: fn()) { scenarios.run(main, autostart: false, scene) }
 
 // Runs the program on a river, with the script on standard input.
-fn run_program(river_text: Str, script_text: Str, options: Str) -> CommandResult {
+pub fn run_program(river_text: Str, script_text: Str, options: Str) -> CommandResult {
   var outcome = CommandResult {}
   on_new_machine(() => {
     write_file("river", river_text)
@@ -27,25 +17,29 @@ fn run_program(river_text: Str, script_text: Str, options: Str) -> CommandResult
   outcome
 }
 
-fn run_for_report(river_text: Str, script_text: Str) -> CommandResult {
+pub fn run_for_report(river_text: Str, script_text: Str) -> CommandResult {
   run_program(river_text, script_text, "")
 }
 
-fn run_for_csv(river_text: Str, script_text: Str) -> CommandResult {
+pub fn run_for_csv(river_text: Str, script_text: Str) -> CommandResult {
   run_program(river_text, script_text, "--csv")
 }
 
 // The outcome of a run that succeeds.
-fn printed(stdout: Str, stderr: Str = "") -> CommandResult { CommandResult { stdout, stderr } }
+pub fn printed(stdout: Str, stderr: Str = "") -> CommandResult { CommandResult { stdout, stderr } }
 
-fn late_line_message(line_number: Int, tick: Int) -> Text {
+// What standard error says of a line after the run's end.
+pub fn late_line_message(line_number: Int, tick: Int) -> Text {
   message = "tick {tick} is after the run's end, so this line does nothing"
   "rivergate: script, line {line_number}: {message}\n"
 }
 
-fn refusal(exit_code: u8, message: Str) -> CommandResult {
+// The outcome of a run that's refused.
+pub fn refusal(exit_code: u8, message: Str) -> CommandResult {
   CommandResult { exit_code, stderr: "rivergate: {message}\n" }
 }
+
+const shower = "run 6\nat 1 rain Hills 10\nat 4 gate Drain 4"
 
 test "the numbers of a run, worked by hand" with scenarios {
   expected = """
@@ -84,271 +78,6 @@ test "the report of the same run" with scenarios {
   expect run_for_report(brook, shower) == printed(expected)
 }
 
-test "ditches don't rob the river" with scenarios {
-  river = """
-    tray Hills
-    village Ditchside bank 2
-    village Town bank 200
-    channel Hills to Ditchside delay 1 width 1
-    channel Hills to Ditchside delay 1 width 1
-    channel Hills to Ditchside delay 1 width 1
-    channel Hills to Ditchside delay 1 width 1
-    channel Hills to Ditchside delay 1 width 1
-    channel Hills to Town delay 1 width 100
-    gauge Hills
-    forecast 3
-    """
-
-  visit = "run 4\nat 1 rain Hills 5 for 3"
-  expected = """
-    tick,Hills level,Ditchside level,Town level,Ditchside lamp,Town lamp,poured,stored,traveling,drained
-    1,5,0,0,0,0,5,5,0,0
-    2,5,0,0,0,0,10,5,5,0
-    3,5,0,5,0,0,15,10,5,0
-    4,0,0,10,0,0,15,10,5,0
-
-    """
-
-  expect run_for_csv(river, visit) == printed(expected)
-}
-
-test "a fork divides by each tick's openings, after a higher sill" with scenarios {
-  river = """
-    tray Hills
-    pond A
-    pond B
-    village C bank 8
-    pond Spill
-    channel Hills to A delay 1 width 2
-    channel Hills to B delay 1 width 3
-    channel Hills to C delay 1 width 5 gate G speed 3 open 5
-    channel Hills to Spill delay 1 width 4 sill 7
-    gauge Hills
-    gauge G
-    forecast 2
-    """
-
-  visit = "run 6\nat 1 rain Hills 7\nat 2 rain Hills 9\nat 3 gate G 0\nat 3 rain Hills 4 for 2"
-  expected = """
-    tick,Hills level,A level,B level,C level,Spill level,G opening,C lamp,poured,stored,traveling,drained
-    1,7,0,0,0,0,5,0,7,7,0,0
-    2,9,0,0,0,0,5,0,16,9,7,0
-    3,4,1,2,4,0,5,1,20,11,9,0
-    4,4,2,4,8,2,2,1,24,20,4,0
-    5,0,3,6,9,2,0,1,24,20,4,0
-    6,0,5,8,9,2,0,1,24,24,0,0
-
-    """
-
-  expect run_for_csv(river, visit) == printed(expected)
-}
-
-test "a tie goes to the place listed first, then the shorter delay, and the sea is last"
-    with scenarios {
-  river = """
-    tray Hills
-    village East bank 1
-    village West bank 1
-    channel Hills to sea delay 1 width 4
-    channel Hills to West delay 1 width 4
-    channel Hills to East delay 3 width 4
-    channel Hills to East delay 1 width 4
-    gauge Hills
-    forecast 1
-    """
-
-  visit = "run 9\nat 1 rain Hills 1\nat 2 rain Hills 2\nat 6 rain Hills 3"
-  expected = """
-    tick,Hills level,East level,West level,East lamp,West lamp,poured,stored,traveling,drained
-    1,1,0,0,0,0,1,1,0,0
-    2,2,0,0,0,0,3,2,1,0
-    3,0,1,0,1,0,3,1,2,0
-    4,0,2,0,1,0,3,2,1,0
-    5,0,2,0,1,0,3,2,1,0
-    6,3,3,0,1,0,6,6,0,0
-    7,0,3,0,1,0,6,3,3,0
-    8,0,4,1,1,0,6,5,1,0
-    9,0,4,1,1,0,6,5,1,0
-
-    """
-
-  expect run_for_csv(river, visit) == printed(expected)
-}
-
-test "a # inside a word doesn't begin a comment" with scenarios {
-  river = """
-    # the sluice
-    tray Hills #north
-    village Town bank 5
-    channel Hills to Town delay 1 width 9 gate Sluice#1 open 9 # starts open
-    gauge Hills
-    gauge Sluice#1
-    forecast 3
-    """
-
-  visit = "run 4\nat 1 rain Hills 9\nat 2 gate Sluice#1 0 #shut it"
-  expected = """
-    tick,Hills level,Town level,Sluice#1 opening,Town lamp,poured,stored,traveling,drained
-    1,9,0,9,1,9,9,0,0
-    2,0,0,9,1,9,0,9,0
-    3,0,9,8,1,9,9,0,0
-    4,0,9,7,1,9,9,0,0
-
-    """
-
-  expect run_for_csv(river, visit) == printed(expected)
-}
-
-test "a number with a # in it is refused" with scenarios {
-  message = "script, line 2: expected a whole number from 0 to 4294967295, but found '9#x'"
-  expect run_for_csv(brook, "run 4\nat 1 rain Hills 9#x for 3") == refusal(1, message)
-}
-
-test "Bangla numbers and pasted spaces are read, and digits in names stay as typed" with scenarios {
-  river = """
-    tray পাহাড়১
-    village\u{a0}Town bank ১০\u{a0}# low
-    channel পাহাড়১ to Town delay ২ width\u{2003}৯
-    gauge পাহাড়১
-    forecast ৩
-    """
-
-  expected = """
-    tick,পাহাড়১ level,Town level,Town lamp,poured,stored,traveling,drained
-    1,6,0,0,6,6,0,0
-    2,6,0,1,12,6,6,0
-    3,0,0,1,12,0,12,0
-    4,0,6,1,12,6,6,0
-    5,0,12,1,12,12,0,0
-
-    """
-
-  mixed = "script, line 2: expected a whole number from 0 to 4294967295, but found '1৪'"
-  expect run_for_csv(river, "run ৫\nat ১ rain\u{a0}পাহাড়১ ৬ for 2") == printed(expected)
-  expect run_for_csv(brook, "run 4\nat 1 rain Hills 1৪") == refusal(1, mixed)
-  expect run_for_csv(brook, "run ৪\nat ১১ rain Hills ৯").stderr == late_line_message(2, 11)
-}
-
-test "a line after the run's end is reported, but not a shower that outlasts it" with scenarios {
-  river = "tray Hills\nvillage Town bank 5\nchannel Hills to Town delay 1 width 9\ngauge Hills\nforecast 3"
-  expected = """
-    tick,Hills level,Town level,Town lamp,poured,stored,traveling,drained
-    1,0,0,0,0,0,0,0
-    2,0,0,0,0,0,0,0
-    3,0,0,0,0,0,0,0
-    4,2,0,0,2,2,0,0
-
-    """
-
-  expect run_for_csv(river, "run 4\nat 11 rain Hills 9\nat 4 rain Hills 2 for 5")
-    == printed(expected, stderr: late_line_message(2, 11))
-}
-
-type Tick = Int where 1 <= it <= 8
-type ScriptLine = rain(Tick, ticks: Tick) | turn(Tick) | jam(Tick, ticks: Tick) | comment
-
-test "every line is either played or reported, in the file's order" (
-  lines: List<ScriptLine>,
-  last_tick: Tick,
-  is_csv: Bool,
-) with scenarios {
-  var whole = "", in_time = "", reports = ""
-  for index, line in lines {
-    (tick, text) = match line {
-      :rain(at, ticks) => (Int(at), "at {at} rain Hills 3 for {ticks}\n")
-      :turn(at) => (Int(at), "at {at} gate Drain 4\n")
-      :jam(at, ticks) => (Int(at), "at {at} jam Drain for {ticks}\n")
-      :comment => (0, "# at 9 rain Hills 3\n")
-    }
-
-    whole.add(text)
-    if tick <= last_tick {
-      in_time.add(text)
-    } else {
-      reports.add(late_line_message(index + 1, tick))
-    }
-  }
-
-  options = if is_csv { "--csv" } else { "" }
-  var played = run_program(brook, "{in_time}run {last_tick}", options).stdout
-
-  // Any gate line brings the report's comparison, even one that comes too late to play.
-  if lines.any(line => line is :turn(_)) and not in_time.contains("gate") {
-    played = played.replace("Water:", "The gates changed no village's time under water\n\nWater:")
-  }
-
-  expect run_program(brook, "{whole}run {last_tick}", options) == printed(played, stderr: reports)
-}
-
-test "a mistake is reported alone, without the lines after the run's end" with scenarios {
-  late = "at 4294967295 gate Drain 1"
-  deluge = "at 1 rain Hills 4294967295 for 4294967294"
-  expect run_for_csv(brook, "run 4\n{late}\nat 12 rain Town 2")
-    == refusal(1, "script, line 3: no tray is named 'Town'")
-  expect run_for_csv(brook, "run 4294967294\n{late}\n{deluge}")
-    == refusal(1, "this run could have too much water to count")
-  expect run_for_csv("pond A\npond A", "run 4\n{late}")
-    == refusal(1, "river, line 2: the name 'A' is taken")
-}
-
-test "bad input is refused, with its place" with scenarios {
-  on_new_machine(() => {
-    write_file("brook", brook)
-    write_file("binary", [u8(255)])
-    write_file("twins", "pond A\npond A")
-    expect run_command("gone -") == refusal(2, "\"gone\": no such file or folder")
-    expect run_command("brook binary") == refusal(1, "the script isn't UTF-8 text")
-    expect run_command("twins -") == refusal(1, "river, line 2: the name 'A' is taken")
-    expect run_command("brook -", input: "run 3\n\nat 1 rain Town 2")
-      == refusal(1, "script, line 3: no tray is named 'Town'")
-    expect run_command("brook -") == refusal(1, "the script needs a line such as 'run 60'")
-  })
-}
-
-test "damaged files are refused or run, and never panic" (position: u16, new_byte: u8?) {
-  orders = "when Town lit for 2 gate Drain 3\nwhen Hills below 5 gate Drain 1"
-  events = "at 1 rain Hills 10 for 2\nat 4 gate Drain 4\nat 5 jam Drain for 2"
-  var bytes = concat([brook, "|run 9\n{events}\n{orders}"])
-  index = Int(position) % bytes.size
-  if new_byte is some(byte) { bytes[index] = byte } else { _ = bytes.remove(index) }
-  text = bytes.utf8_lossy()
-  (river_text, script_text) = text.cut('|')
-  river = river_file.parse(river_text) catch _ { return }
-  visit = script.parse(script_text else "", river) catch _ { return }
-  var rows = 0
-  logbook.run(river, visit, _ => { rows += 1 })
-  expect rows == 1 + visit.ticks
-  expect report.run(river, visit).ends_with("drained away\n")
-}
-
-// The proofs say nothing of a run that panics, and the plain model only has small numbers.
-test "the smallest and largest numbers run to the end, with the water accounted for" {
-  most = Int(u32.max_value())
-  (width, sill, speed) = (each(1, most), each(0, most), each(1, most))
-  (bank, rain, gauge) = (each(0, most), each(1, most), each("Hills", "Town"))
-  river = river_file.parse("""
-    tray Hills
-    village Town bank {bank}
-    channel Hills to Town delay 1 width {most}
-    channel Hills to Town delay 2 width {width} sill {sill} gate Sluice speed {speed}
-    channel Town to sea delay 1 width {width}
-    gauge {gauge}
-    gauge Sluice
-    forecast 4
-    """)
-
-  showers = "at 1 rain Hills {rain} for 3\nat 2 rain Hills {rain} for {most}"
-  visit = script.parse("run 8\n{showers}\nat 1 gate Sluice {width}\nat 5 gate Sluice 0", river)
-  var last_row = ""
-  logbook.run(river, visit, row => { last_row = row.utf8_lossy() })
-  numbers = last_row.trim().split(',').map(cell => cell.to_int() else panic("a cell is a number"))
-  [tick, .., poured, stored, traveling, drained] = numbers else panic("a row ends with the totals")
-  expect tick == 8 and poured == 10 * rain and poured == stored + traveling + drained
-  expect report.run(river, visit).ends_with(
-    "{poured} poured in = {stored} stored + {traveling} traveling + {drained} drained away\n"
-  )
-}
-
 const beel = """
   tray Hills
   pond Beel
@@ -356,19 +85,6 @@ const beel = """
   channel Beel to sea delay 1 width 6 gate Drain speed 6
   gauge Beel
   forecast 2
-  """
-
-const two_villages = """
-  tray Hills
-  village Upper bank 8
-  village Lower bank 5
-  channel Hills to Upper delay 3 width 6
-  channel Upper to sea delay 1 width 2
-  channel Hills to Lower delay 2 width 6 gate Cut speed 3
-  channel Lower to sea delay 1 width 5
-  gauge Hills
-  gauge Cut
-  forecast 8
   """
 
 test "orders work a drain by its pond's level, again and again" with scenarios {
@@ -521,48 +237,6 @@ test "a village whose lamp ends lit is only saved so far" with scenarios {
     Ghat was saved so far: flooded for 0 ticks, against 3 with no gate turned
 
     Water: 12 poured in = 6 stored + 6 traveling + 0 drained away
-
-    """
-
-  expect run_for_report(river, visit) == printed(expected)
-}
-
-test "the words of an order can all be names" with scenarios {
-  river = """
-    tray when
-    village lit bank ৯
-    channel when to lit delay 2 width 5
-    channel lit to sea delay 1 width 4 gate for speed 2
-    gauge when
-    gauge lit
-    forecast 5
-    """
-
-  visit = """
-    when lit lit for ২ gate for ৪
-    run 10
-    at 1 rain when 5 for 2
-    when lit above ৯ gate for 0 # never
-    """
-
-  expected = """
-    tick          1       10
-    rain on when  ▇▇          10 in all
-    when (g)      ▇▇          peak 5
-    lit (g)          ▄▇▄      peak 8, bank 9
-      lamp        ·***······
-      gate for        ▄▇▇▇▇▇  opened 4 of 4
-
-    (g) has a gauge   █ over the bank   * lamp lit   ! flooded   X flooded, lamp dark
-
-    lit  warned from tick 2 to 4, but dry while it lasted
-
-    tick 4: line 1 set for to 4
-    line 4 never acted
-
-    lit was saved: flooded for 0 ticks, against 6 with no gate turned
-
-    Water: 10 poured in = 0 stored + 0 traveling + 10 drained away
 
     """
 
@@ -743,8 +417,6 @@ test "a jam of no gate, or for no ticks, is refused with its line" with scenario
   expect run_for_csv(sluice, "run 3\nat 1 rain Hill 5\nat 1 jam Sluice for 0")
     == refusal(1, "script, line 3: expected a whole number from 1 to 4294967295, but found '0'")
 }
-
-const surma: Str = embed "../examples/surma.river"
 
 test "a flood that a jam lets through is foreseen" with scenarios {
   visit = """

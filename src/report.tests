@@ -1,6 +1,7 @@
 import ./logbook
 import ./model { World }
 import ./river_file
+import ./rivers { surma }
 
 test "a village's story has every kind of line, in order of time" {
   marks = "*.**!!.!.XX.**"
@@ -152,7 +153,6 @@ test "a flood of one tick still shows when a column covers many" {
   expect text.contains("Town  flooded at tick 25, with no notice (its lamp was dark)")
 }
 
-const surma: Str = embed "../examples/surma.river"
 const early: Str = embed "../examples/early.script"
 const late: Str = embed "../examples/late.script"
 const standing_orders: Str = embed "../examples/orders.script"
