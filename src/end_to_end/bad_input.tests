@@ -1,7 +1,7 @@
 // Files that are missing, mistaken or damaged, and numbers at their limits.
 import server/scenarios { run_command, write_file }
 import ../logbook
-import ../main { on_new_machine, refusal }
+import ../main { on_new_machine, refusal, run_for_csv }
 import ../report
 import ../river_file
 import ../rivers { brook }
@@ -19,6 +19,25 @@ test "bad input is refused, with its place" with scenarios {
       == refusal(1, "script, line 3: no tray is named 'Town'")
     expect run_command("brook -") == refusal(1, "the script needs a line such as 'run 60'")
   })
+}
+
+test "a script that can't be read is refused, by its name" with scenarios {
+  on_new_machine(() => {
+    write_file("river", "tray Hills\nforecast 0\n")
+    expect run_command("river gone.script") == refusal(2, "\"gone.script\": no such file or folder")
+  })
+}
+
+test "a channel that runs uphill is refused, with its line" with scenarios {
+  river = "tray Hills\npond Beel\n\nchannel Beel to Hills delay 1 width 4\nforecast 2\n"
+  message = "river, line 4: water runs downhill, so a channel must lead to a place listed later"
+  expect run_for_csv(river, "run 3\n") == refusal(1, message)
+}
+
+test "too much rain to count is refused, even with no channel to carry it" with scenarios {
+  visit = "run 4294967295\nat 1 rain Hills 4294967295 for 4294967295\n"
+  expect run_for_csv("tray Hills\nforecast 0\n", visit)
+    == refusal(1, "this run could have too much water to count")
 }
 
 test "damaged files are refused or run, and never panic" (position: u16, new_byte: u8?) {

@@ -1,6 +1,6 @@
 // How the files may be typed: comments, digits, spaces and names.
-import server/scenarios
-import ../main { late_line_message, printed, refusal, run_for_csv, run_for_report }
+import server/scenarios { run_command, write_file }
+import ../main { late_line_message, on_new_machine, printed, refusal, run_for_csv, run_for_report }
 import ../rivers { brook }
 
 test "a # inside a word doesn't begin a comment" with scenarios {
@@ -97,4 +97,53 @@ test "the words of an order can all be names" with scenarios {
     """
 
   expect run_for_report(river, visit) == printed(expected)
+}
+
+test "a byte order mark, CR LF and CR are read, and the CSV quotes names" with scenarios {
+  river_lines = [
+    "\u{feff}tray Hills,North",
+    "village \"Town\" bank 3",
+    "channel Hills,North to \"Town\" delay 1 width 4",
+    "gauge Hills,North",
+    "forecast 2",
+  ]
+
+  header =
+    `tick,"Hills,North level","""Town"" level","""Town"" lamp",poured,stored,traveling,drained`
+  rows = """
+    1,6,0,1,6,6,0,0
+    2,2,0,1,6,2,4,0
+    3,0,4,1,6,4,2,0
+    4,0,6,1,6,6,0,0
+
+    """
+
+  on_new_machine(() => {
+    write_file("river", river_lines.join("\r\n") + "\r\n")
+    write_file("script", "# a short visit\rrun 4\rat 1 rain Hills,North 6\r")
+    expect run_command("river script --csv") == printed("{header}\n{rows}")
+  })
+}
+
+test "a name that's typed in two ways is one name, printed in its normal form" with scenarios {
+  river = """
+    tray মেঘাল\u{09df}
+    channel মেঘাল\u{09df} to sea delay 1 width 4
+    forecast 0
+    """
+
+  visit = """
+    run 3
+    at 1 rain মেঘাল\u{09af}\u{09bc} 7
+    """
+
+  expected = """
+    tick,মেঘাল\u{09af}\u{09bc} level,poured,stored,traveling,drained
+    1,7,7,7,0,0
+    2,3,7,3,4,0
+    3,0,7,0,3,4
+
+    """
+
+  expect run_for_csv(river, visit) == printed(expected)
 }

@@ -238,3 +238,41 @@ test "a village is only saved so far while water is still coming" with scenarios
 
   expect run_for_report(river, visit) == printed(expected)
 }
+
+test "water below the sill of the only channel to a village isn't coming" with scenarios {
+  river = """
+    tray Hills
+    village Town bank 5
+    channel Hills to sea delay 1 width 2 gate Spill speed 2
+    channel Hills to Town delay 1 width 9 sill 20
+    gauge Hills
+    gauge Spill
+    forecast 3
+    """
+
+  visit = """
+    run 12
+    at 1 gate Spill 2
+    at 1 rain Hills 3 for 11
+    """
+
+  expected = """
+    tick              1       10
+    rain on Hills     ▇▇▇▇▇▇▇▇▇▇▇   33 in all
+    Hills (g)         ▂▃▃▄▄▅▅▆▆▇▇▆  peak 13
+      gate Spill (g)   ▇▇▇▇▇▇▇▇▇▇▇  opened 2 of 2
+    Town                            peak 0, bank 5
+      lamp            ············
+
+    (g) has a gauge   █ over the bank   * lamp lit   ! flooded   X flooded, lamp dark
+
+    Town  stayed dry
+
+    Town was saved: flooded for 0 ticks, against 2 with no gate turned
+
+    Water: 33 poured in = 11 stored + 2 traveling + 20 drained away
+
+    """
+
+  expect run_for_report(river, visit) == printed(expected)
+}
