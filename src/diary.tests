@@ -1,6 +1,6 @@
 // Each mark is a tick: . if the lamp is dark, * if it's lit, and ! or X for a flood with the lamp
 // lit or dark.
-fn diary_of(marks: Str) -> Diary {
+pub fn diary_of(marks: Str) -> Diary {
   var diary = Diary()
   for mark in marks.bytes { diary.record(mark is '*' | '!', mark is '!' | 'X') }
   diary

@@ -1,3 +1,4 @@
+import ./diary { diary_of }
 import ./logbook
 import ./model { World }
 import ./river_file
@@ -5,10 +6,8 @@ import ./rivers { surma }
 
 test "a village's story has every kind of line, in order of time" {
   marks = "*.**!!.!.XX.**"
-  var diary = Diary()
-  expect story(diary, 1) == ["stayed dry"]
-  for mark in marks.bytes { diary.record(mark is '*' | '!', mark is '!' | 'X') }
-  expect story(diary, marks.size) == [
+  expect story(Diary(), 1) == ["stayed dry"]
+  expect story(diary_of(marks), marks.size) == [
     "warned at tick 1, but dry while it lasted",
     "flooded from tick 5 to 6, with 2 ticks of notice (its lamp lit at tick 3)",
     "flooded at tick 8, with no notice (its lamp lit as the water came)",
@@ -18,9 +17,7 @@ test "a village's story has every kind of line, in order of time" {
 }
 
 test "a village that has been flooded is never called dry so far" {
-  var diary = Diary()
-  for mark in "!*.*".bytes { diary.record(mark is '*' | '!', mark is '!') }
-  expect story(diary, 4) == [
+  expect story(diary_of("!*.*"), 4) == [
     "flooded at tick 1, with no notice (its lamp lit as the water came)",
     "warned at tick 2, but dry while it lasted",
     "warned from tick 4 to the end, but not flooded again so far",
