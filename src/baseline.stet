@@ -1,6 +1,6 @@
 // A second table, which gets a visit's rain and leaves every gate as it started. Lamps move no
 // water without orders, so it needs no controller.
-import ./chronicle { Toll }
+import ./real_run { Toll }
 import ./exhibit { has_rained }
 import ./forecast { after_tick }
 import ./river { River }

@@ -1,6 +1,6 @@
 import random
-import ./chronicle { Chronicle }
-import ./diary { Flood }
+import ./real_run { RealRun }
+import ./flood_history { Flood }
 import ./keeper { Keeper }
 import ./model { World }
 import ./river_file
@@ -113,14 +113,14 @@ fn with_channels_shuffled(river_text: Str, seed: u64) -> Text {
 fn seen(river_text: Str, script_text: Str) -> (List<Text>, List<List<Flood>>) {
   river = river_file.parse(river_text)
   visit = script.parse(script_text, river)
-  var chronicle = Chronicle(river, visit.orders), ticks = List<Text>()
+  var real = RealRun(river, visit.orders), ticks = List<Text>()
   visit.play((_, edit actions) => {
-    chronicle.tick(edit actions)
-    lit = List.filled_by(river.villages.size, index => chronicle.exhibit.controller.is_lit(index))
-    ticks.push("{chronicle.exhibit.water.levels} {lit}")
+    real.tick(edit actions)
+    lit = List.filled_by(river.villages.size, index => real.exhibit.controller.is_lit(index))
+    ticks.push("{real.exhibit.water.levels} {lit}")
   })
 
-  (ticks, chronicle.diaries.map(diary => diary.floods))
+  (ticks, real.histories.map(history => history.floods))
 }
 
 test "reordering the channel lines changes no level, lamp or notice" (world: World, seed: u64) {

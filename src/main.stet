@@ -2,7 +2,7 @@
 import cli
 import io
 import system
-import ./logbook
+import ./csv_output
 import ./report
 import ./river_file
 import ./script
@@ -41,7 +41,7 @@ fn run(options: Options) {
   }
 
   io.with_stdout(write => {
-    if options.csv { logbook.run(river, visit, write) } else { write(report.run(river, visit)) }
+    if options.csv { csv_output.run(river, visit, write) } else { write(report.run(river, visit)) }
   }) catch e {
     fail Failure { exit_code: 3, message: "the output is incomplete: {e}" }
   }

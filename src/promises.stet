@@ -4,7 +4,7 @@
 part proofs/promises
 
 import ./baseline { Baseline }
-import ./chronicle { Chronicle, Toll }
+import ./real_run { RealRun, Toll }
 import ./exhibit { Exhibit, has_acted }
 import ./forecast { after_tick, floods_after, left_alone }
 import ./gauges { Reading, is_estimate, is_true_reading }
@@ -118,23 +118,23 @@ pub fn baseline_is_the_rain_alone(river: River, visit: [Actions], village: Size)
   require village < river.villages.size
   claim result
 
-  var baseline = Baseline(river), chronicle = Chronicle(river, [])
+  var baseline = Baseline(river), real = RealRun(river, [])
   for actions in visit {
-    invariant chronicle.keeper.orders.is_empty()
-    invariant baseline.water == chronicle.exhibit.water
-    invariant baseline.tolls.get(village) == chronicle.toll(village)
+    invariant real.keeper.orders.is_empty()
+    invariant baseline.water == real.exhibit.water
+    invariant baseline.tolls.get(village) == real.toll(village)
     invariant every inlet in baseline.water.inlets() { inlet.opening == inlet.handle }
 
     spec before = baseline.water
     baseline.tick(river, actions.rains)
     var no_turns = Actions { rains: copy actions.rains, jammed: copy actions.jammed }
-    chronicle.tick(edit no_turns)
+    real.tick(edit no_turns)
     prove no_turns.turns.is_empty()
     proof water.idle_jams_change_nothing(river, before, actions.jammed)
-    proof water.equal_by_parts(baseline.water, chronicle.exhibit.water)
+    proof water.equal_by_parts(baseline.water, real.exhibit.water)
   }
 
-  baseline.tolls[village] == chronicle.toll(village)
+  baseline.tolls[village] == real.toll(village)
 }
 
 // A village that's called saved never floods if the run goes on with no more rain or turns, for
@@ -150,19 +150,19 @@ pub fn saved_stays_dry(
   require village < river.villages.size
   claim result
 
-  var chronicle = Chronicle(river, orders)
+  var real = RealRun(river, orders)
   spec watched = river.villages[village]
   for scripted in visit {
-    invariant chronicle.diaries[village].flooded_ticks > 0
-      or chronicle.exhibit.water.levels[watched.place] <= watched.bank
+    invariant real.histories[village].flooded_ticks > 0
+      or real.exhibit.water.levels[watched.place] <= watched.bank
 
     var actions = copy scripted
-    chronicle.tick(edit actions)
+    real.tick(edit actions)
   }
 
-  if report.verdicts(chronicle, unturned)[village] != :saved { return true }
+  if report.verdicts(real, unturned)[village] != :saved { return true }
 
-  var future = copy chronicle.exhibit.water
+  var future = copy real.exhibit.water
   spec coming = routes.water_coming(river, future)
   for jammed in later_jams {
     // No water finds a new route, so the village never rises.

@@ -3,9 +3,9 @@
 import unicode
 import ./baseline { Baseline }
 import ./chart { Chart }
-import ./chronicle { Chronicle, Toll }
-import ./diary { Diary, Flood, Spell }
-import ./ledger { Ledger }
+import ./real_run { RealRun, Toll }
+import ./flood_history { FloodHistory, Flood, Spell }
+import ./turn_list { TurnList }
 import ./river { River }
 import ./routes
 import ./script { Script }
@@ -16,20 +16,20 @@ pub fn run(river: River, script: Script) -> Text {
   // This comes first, so that its table is gone before the real one takes up memory.
   unturned: List<Toll>? = if script.has_gate_lines() { unturned_tolls(river, script) } else { none }
 
-  var chronicle = Chronicle(river, script.orders)
-  var chart = Chart(river, script.ticks), ledger = Ledger(river)
+  var real = RealRun(river, script.orders)
+  var chart = Chart(river, script.ticks), turn_list = TurnList(river)
   script.play((tick, edit actions) => {
-    chronicle.tick(edit actions)
-    ledger.record(river, tick, chronicle.keeper.made, actions.turns)
-    chart.record(river, tick, actions, chronicle.exhibit)
+    real.tick(edit actions)
+    turn_list.record(river, tick, real.keeper.made, actions.turns)
+    chart.record(river, tick, actions, real.exhibit)
   })
 
   sections = [
     chart.text(river),
-    notices(river, chronicle.diaries, script.ticks),
-    ledger.text(script.orders),
-    unturned.map(tolls => outcomes(river, chronicle, tolls)) else "",
-    balance(chronicle.exhibit.water),
+    notices(river, real.histories, script.ticks),
+    turn_list.text(script.orders),
+    unturned.map(tolls => outcomes(river, real, tolls)) else "",
+    balance(real.exhibit.water),
   ]
 
   sections.filter(section => not section.is_empty()).join("\n")
@@ -42,10 +42,10 @@ fn unturned_tolls(river: River, script: Script) -> List<Toll> {
   baseline.tolls
 }
 
-fn notices(river: River, diaries: [Diary], last_tick: Size) -> Text {
+fn notices(river: River, histories: [FloodHistory], last_tick: Size) -> Text {
   var rows = List<List<Text>>()
   for index, village in river.villages {
-    for line_index, line in story(diaries[index], last_tick) {
+    for line_index, line in story(histories[index], last_tick) {
       rows.push([if line_index == 0 { river.places[village.place].name } else { "" }, line])
     }
   }
@@ -54,16 +54,16 @@ fn notices(river: River, diaries: [Diary], last_tick: Size) -> Text {
 }
 
 // Returns a line for each of a village's floods, and each warning that's no notice, earliest first.
-fn story(diary: Diary, last_tick: Size) -> List<Text> {
+fn story(history: FloodHistory, last_tick: Size) -> List<Text> {
   var lines = List<(Size, Text)>()
-  for flood in diary.floods {
+  for flood in history.floods {
     line = "flooded {describe_spell(flood.spell, last_tick)}, with {describe_notice(flood)}"
     lines.push((flood.spell.first, line))
   }
 
-  for warning in diary.warnings {
+  for warning in history.warnings {
     if warning.is_notice { continue }
-    outcome = describe_outcome(warning.spell.last == last_tick, not diary.floods.is_empty())
+    outcome = describe_outcome(warning.spell.last == last_tick, not history.floods.is_empty())
     lines.push(
       (warning.spell.first, "warned {describe_spell(warning.spell, last_tick)}, but {outcome}")
     )
@@ -98,11 +98,11 @@ fn describe_ticks(ticks: Size) -> Text {
 }
 
 // Returns a line for each village whose time under water the gates changed.
-fn outcomes(river: River, chronicle: Chronicle, unturned: [Toll]) -> Text {
+fn outcomes(river: River, real: RealRun, unturned: [Toll]) -> Text {
   var lines = ""
-  for index, judged in verdicts(chronicle, unturned) {
+  for index, judged in verdicts(real, unturned) {
     found = judged else continue
-    (toll, against) = (chronicle.toll(index), unturned[index])
+    (toll, against) = (real.toll(index), unturned[index])
     lines.add("{river.places[river.villages[index].place].name} {found.words}: ")
     lines.add("flooded for {describe_ticks(toll.flooded_ticks)}, ")
     lines.add("against {against.flooded_ticks} with no gate turned")
@@ -127,20 +127,20 @@ pub table Verdict      | words: Str {
 
 // Judges each village at the end of a run. Its safety is in doubt while its lamp is lit, or any
 // water is still coming to it.
-pub fn verdicts(chronicle: Chronicle, unturned: [Toll]) -> List<Verdict?> {
-  spec exhibit = chronicle.exhibit
-  claim result.size == chronicle.diaries.size
+pub fn verdicts(real: RealRun, unturned: [Toll]) -> List<Verdict?> {
+  spec exhibit = real.exhibit
+  claim result.size == real.histories.size
   claim every index, village in exhibit.controller.river.villages {
     is_in_doubt = exhibit.controller.is_lit(index)
       or routes.water_coming(exhibit.controller.river, exhibit.water)[village.place]
-    result[index] == verdict(chronicle.toll(index), unturned[index], is_in_doubt)
+    result[index] == verdict(real.toll(index), unturned[index], is_in_doubt)
   }
 
-  river = chronicle.exhibit.controller.river
-  coming = routes.water_coming(river, chronicle.exhibit.water)
+  river = real.exhibit.controller.river
+  coming = routes.water_coming(river, real.exhibit.water)
   List.filled_by(river.villages.size, index => {
-    is_in_doubt = chronicle.exhibit.controller.is_lit(index) or coming[river.villages[index].place]
-    verdict(chronicle.toll(index), unturned[index], is_in_doubt)
+    is_in_doubt = real.exhibit.controller.is_lit(index) or coming[river.villages[index].place]
+    verdict(real.toll(index), unturned[index], is_in_doubt)
   })
 }
 

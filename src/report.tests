@@ -1,13 +1,13 @@
-import ./diary { diary_of }
-import ./logbook
+import ./flood_history { history_of }
+import ./csv_output
 import ./model { World }
 import ./river_file
 import ./rivers { surma }
 
 test "a village's story has every kind of line, in order of time" {
   marks = "*.**!!.!.XX.**"
-  expect story(Diary(), 1) == ["stayed dry"]
-  expect story(diary_of(marks), marks.size) == [
+  expect story(FloodHistory(), 1) == ["stayed dry"]
+  expect story(history_of(marks), marks.size) == [
     "warned at tick 1, but dry while it lasted",
     "flooded from tick 5 to 6, with 2 ticks of notice (its lamp lit at tick 3)",
     "flooded at tick 8, with no notice (its lamp lit as the water came)",
@@ -17,7 +17,7 @@ test "a village's story has every kind of line, in order of time" {
 }
 
 test "a village that has been flooded is never called dry so far" {
-  expect story(diary_of("!*.*"), 4) == [
+  expect story(history_of("!*.*"), 4) == [
     "flooded at tick 1, with no notice (its lamp lit as the water came)",
     "warned at tick 2, but dry while it lasted",
     "warned from tick 4 to the end, but not flooded again so far",
@@ -29,9 +29,9 @@ test "any history of lamps and floods is told as the plain model tells it" (
   lit: [Bool; model.run_ticks],
   flooded: [Bool; model.run_ticks],
 ) {
-  var diary = Diary()
-  for at, is_lit in lit { diary.record(is_lit, flooded[at]) }
-  expect story(diary, model.run_ticks) == model.story(lit, flooded)
+  var history = FloodHistory()
+  for at, is_lit in lit { history.record(is_lit, flooded[at]) }
+  expect story(history, model.run_ticks) == model.story(lit, flooded)
 }
 
 fn report(river_text: Str, script_text: Str) -> Text {
@@ -59,11 +59,11 @@ test "whenever a run ends, a dry village is saved just if the plain model finds 
   river = river_file.parse(world.river_text())
   visit = script.parse(world.script_text(), river)
   is_safe = world.expected_safety()
-  var chronicle = Chronicle(river, visit.orders)
+  var real = RealRun(river, visit.orders)
   visit.play((tick, edit actions) => {
-    chronicle.tick(edit actions)
-    for village, found in verdicts(chronicle, [Toll { flooded_ticks: 1, peak: 99 }; 2]) {
-      if chronicle.diaries[village].flooded_ticks > 0 { continue }
+    real.tick(edit actions)
+    for village, found in verdicts(real, [Toll { flooded_ticks: 1, peak: 99 }; 2]) {
+      if real.histories[village].flooded_ticks > 0 { continue }
       expect found == if is_safe[tick - 1][village] { Verdict.saved } else { :saved_so_far }
     }
   })
@@ -90,7 +90,7 @@ fn with_orders_written_out(script_text: Str, report_text: Str) -> Text {
 fn all_but_the_gates_sections(river_text: Str, script_text: Str) -> Text {
   river = river_file.parse(river_text)
   var shown = ""
-  logbook.run(river, script.parse(script_text, river), row => shown.add(row.utf8_lossy()))
+  csv_output.run(river, script.parse(script_text, river), row => shown.add(row.utf8_lossy()))
   shown + report(river_text, script_text).split_text("\n\n").list()[..3].join("\n\n")
 }
 

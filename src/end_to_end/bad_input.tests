@@ -1,6 +1,6 @@
 // Files that are missing, mistaken or damaged, and numbers at their limits.
 import server/scenarios { run_command, write_file }
-import ../logbook
+import ../csv_output
 import ../main { on_new_machine, refusal, run_for_csv }
 import ../report
 import ../river_file
@@ -51,7 +51,7 @@ test "damaged files are refused or run, and never panic" (position: u16, new_byt
   river = river_file.parse(river_text) catch _ { return }
   visit = script.parse(script_text else "", river) catch _ { return }
   var rows = 0
-  logbook.run(river, visit, _ => { rows += 1 })
+  csv_output.run(river, visit, _ => { rows += 1 })
   expect rows == 1 + visit.ticks
   expect report.run(river, visit).ends_with("drained away\n")
 }
@@ -75,7 +75,7 @@ test "the smallest and largest numbers run to the end, with the water accounted 
   showers = "at 1 rain Hills {rain} for 3\nat 2 rain Hills {rain} for {most}"
   visit = script.parse("run 8\n{showers}\nat 1 gate Sluice {width}\nat 5 gate Sluice 0", river)
   var last_row = ""
-  logbook.run(river, visit, row => { last_row = row.utf8_lossy() })
+  csv_output.run(river, visit, row => { last_row = row.utf8_lossy() })
   numbers = last_row.trim().split(',').map(cell => cell.to_int() else panic("a cell is a number"))
   [tick, .., poured, stored, traveling, drained] = numbers else panic("a row ends with the totals")
   expect tick == 8 and poured == 10 * rain and poured == stored + traveling + drained

@@ -1,12 +1,12 @@
 // Each mark is a tick: . if the lamp is dark, * if it's lit, and ! or X for a flood with the lamp
 // lit or dark.
-pub fn diary_of(marks: Str) -> Diary {
-  var diary = Diary()
-  for mark in marks.bytes { diary.record(mark is '*' | '!', mark is '!' | 'X') }
-  diary
+pub fn history_of(marks: Str) -> FloodHistory {
+  var history = FloodHistory()
+  for mark in marks.bytes { history.record(mark is '*' | '!', mark is '!' | 'X') }
+  history
 }
 
-fn notices(marks: Str) -> List<Size?> { diary_of(marks).floods.map(flood => flood.notice) }
+fn notices(marks: Str) -> List<Size?> { history_of(marks).floods.map(flood => flood.notice) }
 
 test "notice runs from when the lamp last came on, or the last flood ended" {
   expect notices(".***!!.") == [3]
@@ -15,7 +15,7 @@ test "notice runs from when the lamp last came on, or the last flood ended" {
 }
 
 test "a lamp stayed lit only if it was lit in the last flood's last tick, and ever since" {
-  stayed_lit = diary_of("*!*!X*!*.*!*X").floods.map(flood => flood.stayed_lit)
+  stayed_lit = history_of("*!*!X*!*.*!*X").floods.map(flood => flood.stayed_lit)
   expect stayed_lit == [false, true, false, false, false]
 }
 
@@ -26,7 +26,7 @@ test "a lamp that lights with the flood, after it or too soon gives no notice" {
 }
 
 test "a warning ends at a flood, and is its notice if the lamp is still lit" {
-  expect diary_of("**.*!*X*").warnings == [
+  expect history_of("**.*!*X*").warnings == [
     Warning { spell: Spell { first: 1, last: 2 }, is_notice: false },
     Warning { spell: Spell { first: 4, last: 4 }, is_notice: true },
     Warning { spell: Spell { first: 6, last: 6 }, is_notice: false },
@@ -36,20 +36,20 @@ test "a warning ends at a flood, and is its notice if the lamp is still lit" {
 
 data Sight { is_lit: Bool, is_flooded: Bool }
 
-test "each flood matches a count through the whole history" (history: List<Sight>) {
+test "each flood matches a count through the whole history" (sights: List<Sight>) {
   warned = Sight { is_lit: true, is_flooded: false }
-  var diary = Diary(), expected = List<Flood>()
-  for index, sight in history {
-    diary.record(sight.is_lit, sight.is_flooded)
-    if not sight.is_flooded or (index > 0 and history[index - 1].is_flooded) { continue }
+  var history = FloodHistory(), expected = List<Flood>()
+  for index, sight in sights {
+    history.record(sight.is_lit, sight.is_flooded)
+    if not sight.is_flooded or (index > 0 and sights[index - 1].is_flooded) { continue }
 
     var end = index, lit_from = index
-    while end < history.size and history[end].is_flooded { end += 1 }
-    while lit_from > 0 and history[lit_from - 1] == warned { lit_from -= 1 }
+    while end < sights.size and sights[end].is_flooded { end += 1 }
+    while lit_from > 0 and sights[lit_from - 1] == warned { lit_from -= 1 }
     notice: Size? = if sight.is_lit { index - lit_from } else { none }
-    stayed_lit = sight.is_lit and history.get(lit_from - 1)?.is_lit == true
+    stayed_lit = sight.is_lit and sights.get(lit_from - 1)?.is_lit == true
     expected.push(Flood { spell: Spell { first: index + 1, last: end }, notice, stayed_lit })
   }
 
-  expect diary.floods == expected
+  expect history.floods == expected
 }

@@ -11,7 +11,7 @@ pub data Flood { spell: Spell, notice: Size?, stayed_lit: Bool = false }
 // A spell with the lamp lit and the village dry. `is_notice` says that it's a flood's notice.
 pub data Warning { spell: Spell, is_notice: Bool = false }
 
-pub type Diary {
+pub type FloodHistory {
   now: Size = 0,
   last_dark: Size = 0,  // the latest tick with the lamp dark, or 0 if there's none
   pub readonly flooded_ticks: Size = 0,
@@ -49,42 +49,44 @@ pub type Diary {
   }
 
 // Each tick with the lamp lit and the village dry is told: as notice, or else by its own warning.
-pub proof fn no_warning_is_left_out(diary: Diary, tick: Int) {
-  require was_warned(diary.lit, diary.flooded, tick)
-  claim diary.floods.any(
+pub proof fn no_warning_is_left_out(history: FloodHistory, tick: Int) {
+  require was_warned(history.lit, history.flooded, tick)
+  claim history.floods.any(
     flood => flood.spell.first - (flood.notice else 0) <= tick < flood.spell.first
-  ) or diary.warnings.any(warning => not warning.is_notice and covers(warning.spell, tick))
+  ) or history.warnings.any(warning => not warning.is_notice and covers(warning.spell, tick))
 
-  prove diary.warnings.any(warning => covers(warning.spell, tick))
+  prove history.warnings.any(warning => covers(warning.spell, tick))
 
-  if diary.warnings.first_where(each => covers(each.spell, tick)) is some(warning)
+  if history.warnings.first_where(each => covers(each.spell, tick)) is some(warning)
       and warning.is_notice {
     spec onset = warning.spell.last + 1
-    prove every earlier in tick..onset { was_warned(diary.lit, diary.flooded, earlier) }
+    prove every earlier in tick..onset { was_warned(history.lit, history.flooded, earlier) }
   }
 }
 
 spec fn covers(spell: Spell, tick: Int) -> Bool { spell.first <= tick <= spell.last }
 
-// What a history says of a tick. The first is tick 1, and nothing is true outside the history.
-spec fn was(history: [Bool], tick: Int) -> Bool { 1 <= tick <= history.size and history[tick - 1] }
-
-// Whether the history is true throughout the spell, and false on either side of it.
-spec fn is_whole(spell: Spell, history: [Bool]) -> Bool {
-  1 <= spell.first <= spell.last <= history.size
-    and every tick in spell.first..=spell.last { was(history, tick) }
-    and not was(history, spell.first - 1)
-    and not was(history, spell.last + 1)
+// What a timeline says of a tick. The first is tick 1, and nothing is true outside the timeline.
+spec fn was(timeline: [Bool], tick: Int) -> Bool {
+  1 <= tick <= timeline.size and timeline[tick - 1]
 }
 
-// Whether these are all of the history's spells, each once and in order.
-spec fn are_all_spells(spells: [Spell], history: [Bool]) -> Bool {
-  every spell in spells { is_whole(spell, history) }
+// Whether the timeline is true throughout the spell, and false on either side of it.
+spec fn is_whole(spell: Spell, timeline: [Bool]) -> Bool {
+  1 <= spell.first <= spell.last <= timeline.size
+    and every tick in spell.first..=spell.last { was(timeline, tick) }
+    and not was(timeline, spell.first - 1)
+    and not was(timeline, spell.last + 1)
+}
+
+// Whether these are all of the timeline's spells, each once and in order.
+spec fn are_all_spells(spells: [Spell], timeline: [Bool]) -> Bool {
+  every spell in spells { is_whole(spell, timeline) }
     and every later in 0..spells.size {
       every earlier in 0..later { spells[earlier].last < spells[later].first }
     }
-    and every tick in 1..=history.size {
-      if was(history, tick) {
+    and every tick in 1..=timeline.size {
+      if was(timeline, tick) {
         any spell in spells { spell.first <= tick <= spell.last }
       }
     }
@@ -107,14 +109,14 @@ spec fn has_its_notice(flood: Flood, lit: [Bool], flooded: [Bool]) -> Bool {
     and flood.stayed_lit == was(lit, onset - ticks - 1)
 }
 
-pub fn Diary.new() -> Diary {
+pub fn FloodHistory.new() -> FloodHistory {
   claim result.lit.is_empty() and result.flooded.is_empty()
 
-  Diary {}
+  FloodHistory {}
 }
 
 // Records the next tick.
-pub fn Diary.record(edit self, is_lit: Bool, is_flooded: Bool) {
+pub fn FloodHistory.record(edit self, is_lit: Bool, is_flooded: Bool) {
   claim @lit == old @lit + [is_lit] and @flooded == old @flooded + [is_flooded]
 
   @now += 1

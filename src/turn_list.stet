@@ -1,19 +1,19 @@
-// The report's account of what the standing orders did.
+// The report's list of the turns that standing orders made, and of the orders that made none.
 import ./river { River }
 import ./script { Order, Turn }
 
-pub type Ledger {
+pub type TurnList {
   lines: Text = "",
   acted: Set<Size> = Set(),  // the line numbers of the orders that have made a turn
   winners: List<Size>,       // for each channel, the line that won when an order last set it
 }
 
-pub fn Ledger.new(river: River) -> Ledger {
-  Ledger { winners: List.filled(river.channels.size, Size(0)) }
+pub fn TurnList.new(river: River) -> TurnList {
+  TurnList { winners: List.filled(river.channels.size, Size(0)) }
 }
 
 // `ordered` has the orders' turns in this tick, and `turns` has all of its turns, as they're made.
-pub fn Ledger.record(edit self, river: River, tick: Size, ordered: [Turn], turns: [Turn]) {
+pub fn TurnList.record(edit self, river: River, tick: Size, ordered: [Turn], turns: [Turn]) {
   if ordered.is_empty() { return }
   for turn in turns { @winners[turn.channel] = turn.line_number }
   for turn in ordered {
@@ -26,7 +26,7 @@ pub fn Ledger.record(edit self, river: River, tick: Size, ordered: [Turn], turns
   }
 }
 
-pub fn Ledger.text(self, orders: [Order]) -> Text {
+pub fn TurnList.text(self, orders: [Order]) -> Text {
   idle = orders.map(order => order.turn.line_number).filter(number => not @acted.has(number))
   @lines + idle.map(number => "line {number} never acted\n").join("")
 }
