@@ -13,18 +13,18 @@ pub type Controller {
   pub readonly estimate: Water,
   forecast: Forecast,
 
-  // By channel, whether a gauge showed that its gate was held back in the last tick.
-  pub readonly held: List<Bool>,
+  // By channel, whether a gauge showed that its gate stalled in the last tick.
+  pub readonly stalled: List<Bool>,
 }
-  claim @estimate.fits(@river) and @held.size == @river.channels.size
+  claim @estimate.fits(@river) and @stalled.size == @river.channels.size
   claim @forecast.is_of(@river, @estimate)
 
 pub fn Controller.new(river: River) -> Controller {
   claim identical(result.river, river) and result.estimate == Water(river)
 
   estimate = Water(river)
-  held = List.filled(river.channels.size, false)
-  Controller { river, forecast: Forecast(river, estimate), estimate, held }
+  stalled = List.filled(river.channels.size, false)
+  Controller { river, forecast: Forecast(river, estimate), estimate, stalled }
 }
 
 // `village` is a position in `River.villages`.
@@ -41,9 +41,12 @@ pub fn Controller.tick(edit self, readings: [Reading]) {
   // The controller believes its gauges.
   claim every reading in readings { is_believed(reading, readings, @estimate) }
 
-  // Otherwise its estimate is the last one, flowed a tick with the gates that it saw held back.
-  claim every id, is_held in @held { is_held == show_held(readings, @river, old @estimate, id) }
-  claim after_tick(old @river, old @estimate, @held) is some(expected)
+  // Otherwise its estimate is the last one, flowed a tick with the gates that it saw stall.
+  claim every id, is_stalled in @stalled {
+    is_stalled == is_shown_stalled(readings, @river, old @estimate, id)
+  }
+
+  claim after_tick(old @river, old @estimate, @stalled) is some(expected)
     and differs_only_by(readings, expected, @estimate)
   claim identical(@river, old @river)
 
@@ -57,14 +60,14 @@ pub fn Controller.tick(edit self, readings: [Reading]) {
   claim never allocates
 
   spec before = @estimate
-  is_any_held = find_held(@river, readings, @estimate, edit @held)
-  @estimate.flow(@river, @held)
+  is_any_stalled = mark_stalled(@river, readings, @estimate, edit @stalled)
+  @estimate.flow(@river, @stalled)
   spec flowed = @estimate
 
   // If the gauges show what was expected, the last forecast still stands, and needs one more tick.
-  // A forecast takes every gate to be free, so it doesn't outlast one that's held back.
-  if not is_any_held and readings.all(reading => is_expected(reading, @estimate)) {
-    proof water.idle_jams_change_nothing(@river, before, @held)
+  // A forecast takes every gate to be free, so it doesn't outlast one that's stalled.
+  if not is_any_stalled and readings.all(reading => is_expected(reading, @estimate)) {
+    proof water.idle_jams_change_nothing(@river, before, @stalled)
     @forecast.extend(@river, proof_only(before), proof_only(@estimate))
   } else {
     for index, reading in readings {
@@ -80,37 +83,37 @@ pub fn Controller.tick(edit self, readings: [Reading]) {
 
 // Whether a gate that had somewhere to go is shown just as open as it was. A gate either moves at
 // its speed or is jammed, so holding these still gives each gate the opening that its gauge shows.
-pub fn was_held(channel: Channel, before: Inlet, shown: Inlet) -> Bool {
+pub fn has_stalled(channel: Channel, before: Inlet, shown: Inlet) -> Bool {
   before.opening != before.handle and shown.opening == before.opening and channel.gate is not none
 }
 
-// Whether one of the readings shows that this channel's gate was held back.
-spec fn show_held(readings: [Reading], river: River, before: Water, id: Int) -> Bool {
+// Whether one of the readings shows that this channel's gate stalled.
+spec fn is_shown_stalled(readings: [Reading], river: River, before: Water, id: Int) -> Bool {
   channel = river.channels.get(id) else return false
   inlet = before.inlets().get(id) else return false
   any reading in readings {
-    reading is :gate(gate, shown) and gate == id and was_held(channel, inlet, shown)
+    reading is :gate(gate, shown) and gate == id and has_stalled(channel, inlet, shown)
   }
 }
 
-// Marks the gates that the readings show were held back, and returns whether there are any.
-fn find_held(river: River, readings: [Reading], before: Water, edit held: [Bool]) -> Bool {
-  held.fill(false)
-  var is_any_held = false
+// Marks the gates that the readings show to have stalled, and returns whether there are any.
+fn mark_stalled(river: River, readings: [Reading], before: Water, edit stalled: [Bool]) -> Bool {
+  stalled.fill(false)
+  var is_any_stalled = false
   for index, reading in readings {
-    invariant is_any_held == held.has(true)
-    invariant every id, is_held in held {
-      is_held == show_held(readings[..index], river, before, id)
+    invariant is_any_stalled == stalled.has(true)
+    invariant every id, is_stalled in stalled {
+      is_stalled == is_shown_stalled(readings[..index], river, before, id)
     }
 
     :gate(id, shown) = reading else continue
-    if was_held(river.channels[id], before.inlet(id), shown) {
-      held[id] = true
-      is_any_held = true
+    if has_stalled(river.channels[id], before.inlet(id), shown) {
+      stalled[id] = true
+      is_any_stalled = true
     }
   }
 
-  is_any_held
+  is_any_stalled
 }
 
 pub spec fn agrees(reading: Reading, water: Water) -> Bool {

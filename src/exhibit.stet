@@ -1,5 +1,5 @@
 // The table as it runs: the real water, and the controller that watches it through the gauges.
-import ./controller { Controller, was_held }
+import ./controller { Controller, has_stalled }
 import ./forecast { after_tick }
 import ./gauges { Reading }
 import ./laws
@@ -56,7 +56,7 @@ pub fn Exhibit.tick(edit self, actions: Actions) {
 
   // The controller's estimate is its last one, flowed a tick, and then set to the real value at
   // each gauge and nowhere else. In that tick, each gauged gate has its real opening.
-  claim after_tick(old @controller.river, old @controller.estimate, @controller.held)
+  claim after_tick(old @controller.river, old @controller.estimate, @controller.stalled)
       is some(expected)
     and gauges.is_estimate(@controller.river.gauges, expected, @water, @controller.estimate)
     and every id, inlet in expected.inlets() {
@@ -65,9 +65,9 @@ pub fn Exhibit.tick(edit self, actions: Actions) {
 
   // It learns of a jam only from the gate's own gauge.
   claim every id, channel in @controller.river.channels {
-    is_seen_held = @controller.river.gauges.has(:gate(id))
-      and was_held(channel, (old @controller.estimate).inlet(id), @water.inlet(id))
-    @controller.held[id] == is_seen_held
+    is_seen_stalled = @controller.river.gauges.has(:gate(id))
+      and has_stalled(channel, (old @controller.estimate).inlet(id), @water.inlet(id))
+    @controller.stalled[id] == is_seen_stalled
   }
 
   // A village with a gauge of its own is never under water with its lamp dark.

@@ -9,23 +9,25 @@ import ./water { Water }
 // For how many ticks running a condition has held.
 pub type Streak {
   ticks: Size = 0,
-  pub readonly held: ProofOnly<List<Bool>> = proof_only([]),  // an item for each tick so far
+
+  // Whether the condition was true, with an item for each tick so far.
+  pub readonly history: ProofOnly<List<Bool>> = proof_only([]),
 }
-  claim has_just_held(@held, @ticks)
+  claim has_just_held(@history, @ticks)
 
 // Whether a condition has held for the last `ticks` ticks, and didn't hold in the one before them.
-spec fn has_just_held(held: [Bool], ticks: Int) -> Bool {
-  start = held.size - ticks
-  0 <= start <= held.size
-    and every index in start..held.size { held[index] }
-    and (start == 0 or not held[start - 1])
+spec fn has_just_held(history: [Bool], ticks: Int) -> Bool {
+  start = history.size - ticks
+  0 <= start <= history.size
+    and every index in start..history.size { history[index] }
+    and (start == 0 or not history[start - 1])
 }
 
-fn Streak.record(edit self, is_held: Bool) {
-  claim @held == old @held + [is_held]
+fn Streak.record(edit self, is_true: Bool) {
+  claim @history == old @history + [is_true]
 
-  @held = proof_only(@held + [is_held])
-  @ticks = if is_held { @ticks + 1 } else { 0 }
+  @history = proof_only(@history + [is_true])
+  @ticks = if is_true { @ticks + 1 } else { 0 }
 }
 
 pub type Keeper {
@@ -39,7 +41,7 @@ pub type Keeper {
 
 pub fn Keeper.new(orders: [Order]) -> Keeper {
   claim result.orders == orders and result.due.is_empty()
-  claim every streak in result.streaks { streak.held.is_empty() }
+  claim every streak in result.streaks { streak.history.is_empty() }
 
   Keeper { orders, streaks: List.filled(orders.size, Streak {}) }
 }
@@ -48,8 +50,8 @@ pub fn Keeper.new(orders: [Order]) -> Keeper {
 pub inline fn Keeper.watch(edit self, controller: Controller) {
   claim @orders == old @orders and @made == old @due
   claim every index, order in @orders {
-    @streaks[index].held
-      == (old @streaks)[index].held + [is_met(order.condition, controller, controller.estimate)]
+    @streaks[index].history
+      == (old @streaks)[index].history + [is_met(order.condition, controller, controller.estimate)]
   }
 
   // An order fires when its condition has held for just its number of ticks, and at no other time.
@@ -70,11 +72,11 @@ spec fn fired(orders: [Order], streaks: [Streak]) -> [Turn] {
   order = orders.last() else return []
   earlier = fired(orders[..orders.size - 1], streaks)
   streak = streaks.get(orders.size - 1) else return earlier
-  if has_just_held(streak.held, order.ticks) { earlier + [order.turn] } else { earlier }
+  if has_just_held(streak.history, order.ticks) { earlier + [order.turn] } else { earlier }
 }
 
 pub proof fn same_turns(orders: [Order], a: [Streak], b: [Streak]) {
-  require a.size == b.size, every index, streak in a { streak.held == b[index].held }
+  require a.size == b.size, every index, streak in a { streak.history == b[index].history }
   claim fired(orders, a) == fired(orders, b)
 
   if not orders.is_empty() { same_turns(orders[..orders.size - 1], a, b) }
@@ -99,15 +101,15 @@ pub spec fn are_by_line(turns: [Turn]) -> Bool {
 // Whether a condition is true of the controller's lamps and this water's levels.
 pub spec fn is_met(condition: Condition, controller: Controller, water: Water) -> Bool {
   match condition {
-    :lit(village) => is_warned(controller.river, controller.estimate, village)
-    :dark(village) => not is_warned(controller.river, controller.estimate, village)
+    :lit(village) => is_lamp_lit(controller.river, controller.estimate, village)
+    :dark(village) => not is_lamp_lit(controller.river, controller.estimate, village)
     :above(place, limit) => water.levels.get(place) is some(level) and level > limit
     :below(place, limit) => water.levels.get(place) is some(level) and level < limit
   }
 }
 
 // This is just when `Controller.is_lit` is proved to be true.
-spec fn is_warned(river: River, estimate: Water, index: Int) -> Bool {
+spec fn is_lamp_lit(river: River, estimate: Water, index: Int) -> Bool {
   river.villages.get(index) is some(village)
     and any ticks in 0..=Int(river.horizon) { floods_after(river, estimate, village, ticks) }
 }

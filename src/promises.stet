@@ -54,7 +54,7 @@ pub fn never_peeks(
 
     // The orders go by the estimate alone, so both keepers have judged every tick alike.
     invariant every index in 0..orders.size {
-      one_keeper.streaks[index].held == other_keeper.streaks[index].held
+      one_keeper.streaks[index].history == other_keeper.streaks[index].history
     }
 
     spec before = one.controller.estimate
@@ -66,8 +66,8 @@ pub fn never_peeks(
 
     // Both estimates are made from the same one, and the same readings.
     proof same_at_gauges(river.gauges, shown, one.water, other.water)
-    prove one.controller.held == other.controller.held
-    spec expected = after_tick(river, before, one.controller.held) else before
+    prove one.controller.stalled == other.controller.stalled
+    spec expected = after_tick(river, before, one.controller.stalled) else before
     proof same_estimate(
       river, expected, one.water, other.water, one.controller.estimate, other.controller.estimate,
     )

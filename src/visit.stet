@@ -28,7 +28,7 @@ pub inline fn tick_with_orders(edit exhibit: Exhibit, edit keeper: Keeper, edit 
     }
 
     if can_see {
-      keeper.streaks[index].held.last()
+      keeper.streaks[index].history.last()
         == is_met(order.condition, exhibit.controller, exhibit.water)
     }
   }
@@ -45,8 +45,8 @@ pub inline fn tick_with_orders(edit exhibit: Exhibit, edit keeper: Keeper, edit 
 
   // Each order is judged once, by the controller alone.
   claim keeper.orders == old keeper.orders and every index, order in keeper.orders {
-    keeper.streaks[index].held
-      == (old keeper.streaks)[index].held
+    keeper.streaks[index].history
+      == (old keeper.streaks)[index].history
         + [is_met(order.condition, exhibit.controller, exhibit.controller.estimate)]
   }
 

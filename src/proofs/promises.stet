@@ -76,6 +76,6 @@ fn tick_in_step(edit exhibit: Exhibit, actions: Actions) {
     river.gauges.has(:level(place)) or flowed.levels[place] == level
   }
 
-  proof water.same_holds_same_tick(river, before, actions.jammed, exhibit.controller.held)
+  proof water.same_holds_same_tick(river, before, actions.jammed, exhibit.controller.stalled)
   proof water.equal_by_parts(exhibit.controller.estimate, exhibit.water)
 }
