@@ -7,5 +7,5 @@ limits src/main.stet
   only src/exhibit, src/baseline may use src/water.Water.pour
   only src/exhibit may use src/water.Water.turn_handle
   only src/visit may use src/keeper.Keeper.add_turns, src/keeper.Keeper.watch
-  only src/report, src/csv_output may use src/script.Script.play
+  only src/report, src/csv_output, src/baseline may use src/script.Script.play
   only src/real_run may use src/flood_history.FloodHistory.record

@@ -1,15 +1,22 @@
-// A second table, which gets a visit's rain and leaves every gate as it started. Lamps move no
-// water without orders, so it needs no controller.
-import ./real_run { Toll }
+// The baseline is the run "with no gate turned": a second table, which gets a visit's rain and
+// leaves every gate as it started. Lamps move no water without orders, so it needs no controller.
 import ./exhibit { has_rained }
 import ./forecast { after_tick }
 import ./river { River }
-import ./script { Rain }
+import ./script { Rain, Script }
+import ./toll { Toll, have_counted }
 import ./water { Water }
 
 pub type Baseline {
   pub readonly water: Water,
   pub readonly tolls: List<Toll>,  // one for each village
+}
+
+// Runs the script's rain alone, and returns each village's toll.
+pub fn run(river: River, script: Script) -> List<Toll> {
+  var baseline = Baseline(river)
+  script.play((_, actions) => baseline.tick(river, actions.rains))
+  baseline.tolls
 }
 
 pub fn Baseline.new(river: River) -> Baseline {
@@ -21,12 +28,7 @@ pub fn Baseline.tick(edit self, river: River, rains: [Rain]) {
     and has_rained(rains, flowed, @water)
     and @water.carries_the_same(flowed)
     and @water.inlets() == flowed.inlets()
-  claim @tolls.size == old @tolls.size and every index, village in river.villages {
-    level = @water.levels[village.place]
-    (old @tolls).get(index) is some(before)
-      and @tolls[index].flooded_ticks == before.flooded_ticks + Int(level > village.bank)
-      and @tolls[index].peak == max(before.peak, level)
-  }
+  claim have_counted(river, @water, old @tolls, @tolls)
 
   @water.flow(river)
   spec flowed = @water
@@ -36,9 +38,5 @@ pub fn Baseline.tick(edit self, river: River, rains: [Rain]) {
     @water.pour(rain.tray, rain.amount)
   }
 
-  for index, village in river.villages {
-    edit toll = @tolls[index]
-    if @water.floods(village) { toll.flooded_ticks += 1 }
-    toll.peak = max(toll.peak, @water.levels[village.place])
-  }
+  for index, village in river.villages { @tolls[index].record(village, @water) }
 }

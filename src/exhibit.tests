@@ -1,8 +1,8 @@
 import random
-import ./real_run { RealRun }
 import ./flood_history { Flood }
 import ./keeper { Keeper }
 import ./model { World }
+import ./real_run { RealRun }
 import ./river_file
 import ./script
 import ./visit { tick_with_orders }

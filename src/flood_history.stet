@@ -14,7 +14,6 @@ pub data Warning { spell: Spell, is_notice: Bool = false }
 pub type FloodHistory {
   now: Size = 0,
   last_dark: Size = 0,  // the latest tick with the lamp dark, or 0 if there's none
-  pub readonly flooded_ticks: Size = 0,
   pub readonly floods: List<Flood> = [],
   pub readonly warnings: List<Warning> = [],
 
@@ -25,7 +24,6 @@ pub type FloodHistory {
   claim @lit.size == @now and @flooded.size == @now
   claim @last_dark <= @now and not was(@lit, @last_dark)
   claim every tick in @last_dark + 1..=@now { was(@lit, tick) }
-  claim @flooded_ticks == @flooded.count(is_flooded => is_flooded)
 
   // No flood or warning is left out, made up or split in two.
   claim are_all_spells(@floods.map(flood => flood.spell), @flooded)
@@ -126,7 +124,6 @@ pub fn FloodHistory.record(edit self, is_lit: Bool, is_flooded: Bool) {
   if is_lit { record_lamp(edit @warnings, @now, is_flooded) } else { @last_dark = @now }
   if not is_flooded { return }
 
-  @flooded_ticks += 1
   last_flooded = @floods.last()?.spell.last
   if last_flooded == @now - 1 {
     @floods[@floods.size - 1].spell.last = @now

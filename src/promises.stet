@@ -4,16 +4,17 @@
 part proofs/promises
 
 import ./baseline { Baseline }
-import ./real_run { RealRun, Toll }
 import ./exhibit { Exhibit, has_acted }
 import ./forecast { after_tick, floods_after, left_alone }
 import ./gauges { Reading, is_estimate, is_true_reading }
 import ./keeper { Keeper, same_turns }
 import ./laws
+import ./real_run { RealRun }
 import ./report
 import ./river { ChannelId, Gauge, River }
 import ./routes
 import ./script { Actions, Order }
+import ./toll { Toll }
 import ./visit { tick_with_orders }
 import ./water { Water }
 
@@ -122,7 +123,7 @@ pub fn baseline_is_the_rain_alone(river: River, visit: [Actions], village: Size)
   for actions in visit {
     invariant real.keeper.orders.is_empty()
     invariant baseline.water == real.exhibit.water
-    invariant baseline.tolls.get(village) == real.toll(village)
+    invariant baseline.tolls.get(village) == real.tolls[village]
     invariant every inlet in baseline.water.inlets() { inlet.opening == inlet.handle }
 
     spec before = baseline.water
@@ -134,7 +135,7 @@ pub fn baseline_is_the_rain_alone(river: River, visit: [Actions], village: Size)
     proof water.equal_by_parts(baseline.water, real.exhibit.water)
   }
 
-  baseline.tolls[village] == real.toll(village)
+  baseline.tolls[village] == real.tolls[village]
 }
 
 // A village that's called saved never floods if the run goes on with no more rain or turns, for
@@ -143,7 +144,7 @@ pub fn saved_stays_dry(
   river: River,
   orders: [Order],
   visit: [Actions],
-  unturned: [Toll],
+  baseline: [Toll],
   village: Size,
   later_jams: [List<Bool>],
 ) -> Bool {
@@ -153,14 +154,14 @@ pub fn saved_stays_dry(
   var real = RealRun(river, orders)
   spec watched = river.villages[village]
   for scripted in visit {
-    invariant real.histories[village].flooded_ticks > 0
+    invariant real.tolls[village].flooded_ticks > 0
       or real.exhibit.water.levels[watched.place] <= watched.bank
 
     var actions = copy scripted
     real.tick(edit actions)
   }
 
-  if report.verdicts(real, unturned)[village] != :saved { return true }
+  if report.verdicts(real, baseline)[village] != :saved { return true }
 
   var future = copy real.exhibit.water
   spec coming = routes.water_coming(river, future)

@@ -1,40 +1,37 @@
 // The run that the report tells of: an exhibit and its keeper, with a record of each village. They
 // only move on together, so no record misses a tick.
-import ./flood_history { FloodHistory }
 import ./exhibit { Exhibit, has_acted }
+import ./flood_history { FloodHistory }
 import ./forecast { after_tick }
 import ./keeper { Keeper }
 import ./river { River }
 import ./script { Actions, Order }
+import ./toll { Toll, have_counted }
 import ./visit { tick_with_orders }
-import ./water { Amount }
 
 pub type RealRun {
   pub readonly exhibit: Exhibit,
   pub readonly keeper: Keeper,
-  pub readonly histories: List<FloodHistory>,
-  pub readonly peaks: List<Amount>,  // each village's highest level
+  pub readonly histories: List<FloodHistory>,  // one for each village
+  pub readonly tolls: List<Toll>,              // one for each village
 }
-  claim @histories.size == @peaks.size == @exhibit.controller.river.villages.size
+  claim @histories.size == @tolls.size == @exhibit.controller.river.villages.size
 
-// For how long a village was flooded in a run, and its highest level.
-pub data Toll { flooded_ticks: Size = 0, peak: Amount = 0 }
+  // A village's toll and its history agree on how long it was flooded.
+  claim every index, history in @histories {
+    @tolls[index].flooded_ticks == history.flooded.count(is_flooded => is_flooded)
+  }
 
 pub fn RealRun.new(river: River, orders: [Order]) -> RealRun {
   claim every history in result.histories { history.lit.is_empty() and history.flooded.is_empty() }
-  claim every peak in result.peaks { peak == 0 }
+  claim every toll in result.tolls { toll == Toll {} }
 
   RealRun {
     exhibit: Exhibit(river),
     keeper: Keeper(orders),
     histories: List.filled(river.villages.size, FloodHistory()),
-    peaks: List.filled(river.villages.size, 0),
+    tolls: List.filled(river.villages.size, Toll {}),
   }
-}
-
-// `village` is a position in `River.villages`.
-pub fn RealRun.toll(self, village: Size) -> Toll {
-  Toll { flooded_ticks: @histories[village].flooded_ticks, peak: @peaks[village] }
 }
 
 pub fn RealRun.tick(edit self, edit actions: Actions) {
@@ -55,13 +52,11 @@ pub fn RealRun.tick(edit self, edit actions: Actions) {
       and @histories[index].flooded == (old @histories)[index].flooded + [is_flooded]
   }
 
-  claim every index, village in @exhibit.controller.river.villages {
-    @peaks[index] == max((old @peaks)[index], @exhibit.water.levels[village.place])
-  }
+  claim have_counted(@exhibit.controller.river, @exhibit.water, old @tolls, @tolls)
 
   tick_with_orders(edit @exhibit, edit @keeper, edit actions)
   for index, village in @exhibit.controller.river.villages {
     @histories[index].record(@exhibit.controller.is_lit(index), @exhibit.water.floods(village))
-    @peaks[index] = max(@peaks[index], @exhibit.water.levels[village.place])
+    @tolls[index].record(village, @exhibit.water)
   }
 }

@@ -1,20 +1,25 @@
 // What visitors see after a run: the levels, each village's notice, what the gates did, and where
 // the water went.
 import unicode
-import ./baseline { Baseline }
+import ./baseline
 import ./chart { Chart }
-import ./real_run { RealRun, Toll }
-import ./flood_history { FloodHistory, Flood, Spell }
-import ./turn_list { TurnList }
+import ./flood_history { Flood, FloodHistory, Spell }
+import ./real_run { RealRun }
 import ./river { River }
 import ./routes
 import ./script { Script }
+import ./toll { Toll }
+import ./turn_list { TurnList }
 import ./water { Water }
 
 // Runs the script, and returns the report.
 pub fn run(river: River, script: Script) -> Text {
   // This comes first, so that its table is gone before the real one takes up memory.
-  unturned: List<Toll>? = if script.has_gate_lines() { unturned_tolls(river, script) } else { none }
+  baseline_tolls: List<Toll>? = if script.has_gate_lines() {
+    baseline.run(river, script)
+  } else {
+    none
+  }
 
   var real = RealRun(river, script.orders)
   var chart = Chart(river, script.ticks), turn_list = TurnList(river)
@@ -28,18 +33,11 @@ pub fn run(river: River, script: Script) -> Text {
     chart.text(river),
     notices(river, real.histories, script.ticks),
     turn_list.text(script.orders),
-    unturned.map(tolls => outcomes(river, real, tolls)) else "",
+    baseline_tolls.map(tolls => outcomes(river, real, tolls)) else "",
     balance(real.exhibit.water),
   ]
 
   sections.filter(section => not section.is_empty()).join("\n")
-}
-
-// Returns each village's toll, if the rain falls and no gate is turned.
-fn unturned_tolls(river: River, script: Script) -> List<Toll> {
-  var baseline = Baseline(river)
-  script.play((_, actions) => baseline.tick(river, actions.rains))
-  baseline.tolls
 }
 
 fn notices(river: River, histories: [FloodHistory], last_tick: Size) -> Text {
@@ -98,11 +96,11 @@ fn describe_ticks(ticks: Size) -> Text {
 }
 
 // Returns a line for each village whose time under water the gates changed.
-fn outcomes(river: River, real: RealRun, unturned: [Toll]) -> Text {
+fn outcomes(river: River, real: RealRun, baseline: [Toll]) -> Text {
   var lines = ""
-  for index, judged in verdicts(real, unturned) {
+  for index, judged in verdicts(real, baseline) {
     found = judged else continue
-    (toll, against) = (real.toll(index), unturned[index])
+    (toll, against) = (real.tolls[index], baseline[index])
     lines.add("{river.places[river.villages[index].place].name} {found.words}: ")
     lines.add("flooded for {describe_ticks(toll.flooded_ticks)}, ")
     lines.add("against {against.flooded_ticks} with no gate turned")
@@ -127,45 +125,45 @@ pub table Verdict      | words: Str {
 
 // Judges each village at the end of a run. Its safety is in doubt while its lamp is lit, or any
 // water is still coming to it.
-pub fn verdicts(real: RealRun, unturned: [Toll]) -> List<Verdict?> {
+pub fn verdicts(real: RealRun, baseline: [Toll]) -> List<Verdict?> {
   spec exhibit = real.exhibit
   claim result.size == real.histories.size
   claim every index, village in exhibit.controller.river.villages {
     is_in_doubt = exhibit.controller.is_lit(index)
       or routes.water_coming(exhibit.controller.river, exhibit.water)[village.place]
-    result[index] == verdict(real.toll(index), unturned[index], is_in_doubt)
+    result[index] == verdict(real.tolls[index], baseline[index], is_in_doubt)
   }
 
   river = real.exhibit.controller.river
   coming = routes.water_coming(river, real.exhibit.water)
   List.filled_by(river.villages.size, index => {
     is_in_doubt = real.exhibit.controller.is_lit(index) or coming[river.villages[index].place]
-    verdict(real.toll(index), unturned[index], is_in_doubt)
+    verdict(real.tolls[index], baseline[index], is_in_doubt)
   })
 }
 
-fn verdict(toll: Toll, unturned: Toll, is_in_doubt: Bool) -> Verdict? {
+fn verdict(toll: Toll, baseline: Toll, is_in_doubt: Bool) -> Verdict? {
   // No harm goes untold, and the gates get no credit that they didn't earn.
-  spec is_longer = toll.flooded_ticks > unturned.flooded_ticks
-  spec is_shorter = 0 < toll.flooded_ticks < unturned.flooded_ticks
-  claim (result == :harmed) == (is_longer and toll.peak >= unturned.peak)
-  claim (result == :longer_but_shallower) == (is_longer and toll.peak < unturned.peak)
-  claim (result == :shorter_but_deeper) == (is_shorter and toll.peak > unturned.peak)
-  claim (result == :helped) == (is_shorter and toll.peak <= unturned.peak)
+  spec is_longer = toll.flooded_ticks > baseline.flooded_ticks
+  spec is_shorter = 0 < toll.flooded_ticks < baseline.flooded_ticks
+  claim (result == :harmed) == (is_longer and toll.peak >= baseline.peak)
+  claim (result == :longer_but_shallower) == (is_longer and toll.peak < baseline.peak)
+  claim (result == :shorter_but_deeper) == (is_shorter and toll.peak > baseline.peak)
+  claim (result == :helped) == (is_shorter and toll.peak <= baseline.peak)
   claim (result == :saved or result == :saved_so_far)
-    == (0 == toll.flooded_ticks < unturned.flooded_ticks)
+    == (0 == toll.flooded_ticks < baseline.flooded_ticks)
 
   // A village isn't called safe while that's in doubt.
   claim if result == :saved { not is_in_doubt }
   claim if result == :saved_so_far { is_in_doubt }
 
-  if toll.flooded_ticks == unturned.flooded_ticks { return none }
-  if toll.flooded_ticks > unturned.flooded_ticks {
-    return if toll.peak < unturned.peak { :longer_but_shallower } else { :harmed }
+  if toll.flooded_ticks == baseline.flooded_ticks { return none }
+  if toll.flooded_ticks > baseline.flooded_ticks {
+    return if toll.peak < baseline.peak { :longer_but_shallower } else { :harmed }
   }
 
   if toll.flooded_ticks > 0 {
-    return if toll.peak > unturned.peak { :shorter_but_deeper } else { :helped }
+    return if toll.peak > baseline.peak { :shorter_but_deeper } else { :helped }
   }
 
   if is_in_doubt { :saved_so_far } else { :saved }

@@ -1,5 +1,5 @@
-import ./flood_history { history_of }
 import ./csv_output
+import ./flood_history { history_of }
 import ./model { World }
 import ./river_file
 import ./rivers { surma }
@@ -63,7 +63,7 @@ test "whenever a run ends, a dry village is saved just if the plain model finds 
   visit.play((tick, edit actions) => {
     real.tick(edit actions)
     for village, found in verdicts(real, [Toll { flooded_ticks: 1, peak: 99 }; 2]) {
-      if real.histories[village].flooded_ticks > 0 { continue }
+      if real.tolls[village].flooded_ticks > 0 { continue }
       expect found == if is_safe[tick - 1][village] { Verdict.saved } else { :saved_so_far }
     }
   })
