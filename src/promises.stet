@@ -10,11 +10,11 @@ import ./gauges { Reading, is_estimate, is_true_reading }
 import ./keeper { Keeper, same_turns }
 import ./laws
 import ./real_run { RealRun }
-import ./report
 import ./river { ChannelId, Gauge, River }
 import ./routes
 import ./script { Actions, Order }
 import ./toll { Toll }
+import ./verdicts
 import ./visit { tick_with_orders }
 import ./water { Water }
 
@@ -161,7 +161,7 @@ pub fn saved_stays_dry(
     real.tick(edit actions)
   }
 
-  if report.verdicts(real, baseline)[village] != :saved { return true }
+  if verdicts.judge_all(real, baseline)[village] != :saved { return true }
 
   var future = copy real.exhibit.water
   spec coming = routes.water_coming(river, future)
