@@ -8,12 +8,13 @@ pub data Spell { first: Size, last: Size }
 // tick before that notice, and so since the last flood.
 pub data Flood { spell: Spell, notice: Size?, stayed_lit: Bool = false }
 
-// A spell with the lamp lit and the village dry. `is_notice` says that it's a flood's notice.
-pub data Warning { spell: Spell, is_notice: Bool = false }
+// A spell with the lamp lit and the village dry. `is_notice` says that it's a flood's notice, and
+// `stayed_lit` that the lamp was already lit, in a flood, in the tick before it.
+pub data Warning { spell: Spell, is_notice: Bool = false, stayed_lit: Bool = false }
 
 pub type FloodHistory {
   now: Size = 0,
-  last_dark: Size = 0,  // the latest tick with the lamp dark, or 0 if there's none
+  was_lit: Bool = false,  // in the latest tick
   pub readonly floods: List<Flood> = [],
   pub readonly warnings: List<Warning> = [],
 
@@ -22,8 +23,8 @@ pub type FloodHistory {
   pub readonly flooded: ProofOnly<List<Bool>> = proof_only([]),
 }
   claim @lit.size == @now and @flooded.size == @now
-  claim @last_dark <= @now and not was(@lit, @last_dark)
-  claim every tick in @last_dark + 1..=@now { was(@lit, tick) }
+  claim @was_lit == was(@lit, @now)
+  claim every warning in @warnings { warning.stayed_lit == was(@lit, warning.spell.first - 1) }
 
   // No flood or warning is left out, made up or split in two.
   claim are_all_spells(@floods.map(flood => flood.spell), @flooded)
@@ -121,30 +122,37 @@ pub fn FloodHistory.record(edit self, is_lit: Bool, is_flooded: Bool) {
   @lit = proof_only(@lit + [is_lit])
   @flooded = proof_only(@flooded + [is_flooded])
   prove warned(@lit, @flooded) == warned(old @lit, old @flooded) + [is_lit and not is_flooded]
-  if is_lit { record_lamp(edit @warnings, @now, is_flooded) } else { @last_dark = @now }
-  if not is_flooded { return }
-
-  last_flooded = @floods.last()?.spell.last
-  if last_flooded == @now - 1 {
-    @floods[@floods.size - 1].spell.last = @now
-  } else {
-    @floods.push(new_flood(@now, @last_dark, last_flooded else 0))
+  if is_flooded {
+    record_flood(edit @floods, edit @warnings, @now, is_lit)
+  } else if is_lit {
+    record_warning(edit @warnings, @now, @was_lit)
   }
+
+  @was_lit = is_lit
 }
 
-fn new_flood(now: Size, last_dark: Size, last_flooded: Size) -> Flood {
-  spell = Spell { first: now, last: now }
-  if last_dark == now { return Flood { spell, notice: none } }
-  notice = now - 1 - max(last_dark, last_flooded)
-  Flood { spell, notice, stayed_lit: last_dark < last_flooded }
-}
-
-// Notes that the lamp is lit.
-fn record_lamp(edit warnings: List<Warning>, now: Size, is_flooded: Bool) {
+fn record_warning(edit warnings: List<Warning>, now: Size, was_lit: Bool) {
   if warnings.last()?.spell.last == now - 1 {
-    edit warning = warnings[warnings.size - 1]
-    if is_flooded { warning.is_notice = true } else { warning.spell.last = now }
-  } else if not is_flooded {
-    warnings.push(Warning { spell: Spell { first: now, last: now } })
+    warnings[warnings.size - 1].spell.last = now
+  } else {
+    warnings.push(Warning { spell: Spell { first: now, last: now }, stayed_lit: was_lit })
   }
+}
+
+fn record_flood(edit floods: List<Flood>, edit warnings: [Warning], now: Size, is_lit: Bool) {
+  if floods.last()?.spell.last == now - 1 {
+    floods[floods.size - 1].spell.last = now
+  } else {
+    floods.push(begin_flood(edit warnings, now, is_lit))
+  }
+}
+
+// If the lamp is lit, the flood takes as its notice the warning that it ends.
+fn begin_flood(edit warnings: [Warning], now: Size, is_lit: Bool) -> Flood {
+  spell = Spell { first: now, last: now }
+  if not is_lit { return Flood { spell, notice: none } }
+  if warnings.last()?.spell.last != now - 1 { return Flood { spell, notice: 0 } }
+  edit warning = warnings[warnings.size - 1]
+  warning.is_notice = true
+  Flood { spell, notice: now - warning.spell.first, stayed_lit: warning.stayed_lit }
 }

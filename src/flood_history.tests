@@ -29,7 +29,7 @@ test "a warning ends at a flood, and is its notice if the lamp is still lit" {
   expect history_of("**.*!*X*").warnings == [
     Warning { spell: Spell { first: 1, last: 2 }, is_notice: false },
     Warning { spell: Spell { first: 4, last: 4 }, is_notice: true },
-    Warning { spell: Spell { first: 6, last: 6 }, is_notice: false },
+    Warning { spell: Spell { first: 6, last: 6 }, is_notice: false, stayed_lit: true },
     Warning { spell: Spell { first: 8, last: 8 }, is_notice: false },
   ]
 }
