@@ -67,7 +67,7 @@ pub fn Controller.tick(edit self, readings: [Reading]) {
   // If the gauges show what was expected, the last forecast still stands, and needs one more tick.
   // A forecast takes every gate to be free, so it doesn't outlast one that's stalled.
   if not is_any_stalled and readings.all(reading => is_expected(reading, @estimate)) {
-    proof water.idle_jams_change_nothing(@river, before, @stalled)
+    proof water.idle_jams_change_nothing(@river, before, @stalled, [])
     @forecast.extend(@river, proof_only(before), proof_only(@estimate))
   } else {
     for index, reading in readings {
@@ -84,7 +84,7 @@ pub fn Controller.tick(edit self, readings: [Reading]) {
 // Whether a gate that had somewhere to go is shown just as open as it was. A gate either moves at
 // its speed or is jammed, so holding these still gives each gate the opening that its gauge shows.
 pub fn has_stalled(channel: Channel, before: Inlet, shown: Inlet) -> Bool {
-  before.opening != before.handle and shown.opening == before.opening and channel.gate is not none
+  not before.is_idle(channel) and shown.opening == before.opening
 }
 
 // Whether one of the readings shows that this channel's gate stalled.

@@ -124,14 +124,14 @@ pub fn baseline_is_the_rain_alone(river: River, visit: [Actions], village: Size)
     invariant real.keeper.orders.is_empty()
     invariant baseline.water == real.exhibit.water
     invariant baseline.tolls.get(village) == real.tolls[village]
-    invariant every inlet in baseline.water.inlets() { inlet.opening == inlet.handle }
+    invariant every id, inlet in baseline.water.inlets() { inlet.is_idle(river.channels[id]) }
 
     spec before = baseline.water
     baseline.tick(river, actions.rains)
     var no_turns = Actions { rains: copy actions.rains, jammed: copy actions.jammed }
     real.tick(edit no_turns)
     prove no_turns.turns.is_empty()
-    proof water.idle_jams_change_nothing(river, before, actions.jammed)
+    proof water.idle_jams_change_nothing(river, before, actions.jammed, [])
     proof water.equal_by_parts(baseline.water, real.exhibit.water)
   }
 

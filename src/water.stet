@@ -19,6 +19,9 @@ data Line { start: Size, end: Size, cursor: Size, inlet: Inlet }
 // with no gate is always open to its full width.
 pub data Inlet { opening: u32, handle: u32 }
 
+// Whether it has nowhere to go, since it's at its handle or its channel has no gate.
+pub fn Inlet.is_idle(self, channel: Channel) -> Bool { @opening == @handle or channel.gate is none }
+
 pub type Water {
   pub readonly levels: List<Amount>,
   lines: List<Line>,
@@ -116,11 +119,6 @@ pub spec fn Water.carries_the_same(self, other: Water) -> Bool {
 }
 
 pub spec fn Water.inlets(self) -> [Inlet] { @lines.map(line => line.inlet) }
-
-// Whether each of the jammed gates is at its handle already.
-pub spec fn Water.is_unhindered_by(self, jammed: [Bool]) -> Bool {
-  every id, inlet in @inlets() { jammed.get(id) != true or inlet.opening == inlet.handle }
-}
 
 pub fn Water.inlet(self, channel: ChannelId) -> Inlet {
   claim @inlets().get(channel) == result

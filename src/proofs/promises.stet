@@ -54,7 +54,8 @@ proof fn same_estimate(
 // no jam can hold one back unseen.
 spec fn is_in_step(exhibit: Exhibit) -> Bool {
   exhibit.controller.estimate == exhibit.water and every id, inlet in exhibit.water.inlets() {
-    exhibit.controller.river.gauges.has(:gate(id)) or inlet.opening == inlet.handle
+    exhibit.controller.river.gauges.has(:gate(id))
+      or inlet.is_idle(exhibit.controller.river.channels[id])
   }
 }
 
@@ -76,6 +77,6 @@ fn tick_in_step(edit exhibit: Exhibit, actions: Actions) {
     river.gauges.has(:level(place)) or flowed.levels[place] == level
   }
 
-  proof water.same_holds_same_tick(river, before, actions.jammed, exhibit.controller.stalled)
+  proof water.idle_jams_change_nothing(river, before, actions.jammed, exhibit.controller.stalled)
   proof water.equal_by_parts(exhibit.controller.estimate, exhibit.water)
 }

@@ -150,18 +150,12 @@ pub proof fn equal_by_parts(a: Water, b: Water) {
   claim a == b
 }
 
-// A jam changes nothing if its gate had nowhere to go.
-pub proof fn idle_jams_change_nothing(river: River, water: Water, jammed: [Bool]) {
-  require water.is_unhindered_by(jammed)
-  claim forecast.after_tick(river, water, jammed) == forecast.after_tick(river, water)
-}
-
-// Two sets of jams give the same tick if they hold back the same gates.
-pub proof fn same_holds_same_tick(river: River, water: Water, jammed: [Bool], other: [Bool]) {
+// Two sets of jams give the same tick if they differ only at gates with nowhere to go.
+pub proof fn idle_jams_change_nothing(river: River, water: Water, jammed: [Bool], other: [Bool]) {
   require every id, inlet in water.inlets() {
-    (jammed.get(id) == true) == (other.get(id) == true)
-      or inlet.opening == inlet.handle
-      or river.channels.get(id)?.gate is none
+    if river.channels.get(id) is some(channel) and not inlet.is_idle(channel) {
+      (jammed.get(id) == true) == (other.get(id) == true)
+    }
   }
 
   claim forecast.after_tick(river, water, jammed) == forecast.after_tick(river, water, other)
