@@ -38,5 +38,7 @@ pub fn Baseline.tick(edit self, river: River, rains: [Rain]) {
     @water.pour(rain.tray, rain.amount)
   }
 
-  for index, village in river.villages { @tolls[index].record(village, @water) }
+  for index, village in river.villages {
+    @tolls[index].record(@water.levels[village.place], @water.floods(village))
+  }
 }

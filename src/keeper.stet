@@ -37,7 +37,7 @@ pub type Keeper {
   pub readonly made: List<Turn> = [],  // the turns that were due in the tick just past
 }
   claim @streaks.size == @orders.size
-  claim if @orders.is_empty() { @due.is_empty() }
+  claim if @orders.is_empty() { @due.is_empty() and @made.is_empty() }
 
 pub fn Keeper.new(orders: [Order]) -> Keeper {
   claim result.orders == orders and result.due.is_empty()
@@ -57,6 +57,7 @@ pub inline fn Keeper.watch(edit self, controller: Controller) {
   // An order fires when its condition has held for just its number of ticks, and at no other time.
   claim @due == fired(@orders, @streaks)
 
+  if @orders.is_empty() { return }
   for index, order in @orders { @streaks[index].record(holds(order.condition, controller)) }
 
   swap(edit @made, edit @due)

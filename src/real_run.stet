@@ -56,7 +56,8 @@ pub fn RealRun.tick(edit self, edit actions: Actions) {
 
   tick_with_orders(edit @exhibit, edit @keeper, edit actions)
   for index, village in @exhibit.controller.river.villages {
-    @histories[index].record(@exhibit.controller.is_lit(index), @exhibit.water.floods(village))
-    @tolls[index].record(village, @exhibit.water)
+    (level, is_flooded) = (@exhibit.water.levels[village.place], @exhibit.water.floods(village))
+    @histories[index].record(@exhibit.controller.is_lit(index), is_flooded)
+    @tolls[index].record(level, is_flooded)
   }
 }

@@ -1,14 +1,14 @@
 // What a run cost a village. The real run and the baseline each keep one for every village.
-import ./river { River, Village }
+import ./river { River }
 import ./water { Amount, Water }
 
 // For how long a village was flooded, and its highest level.
 pub data Toll { flooded_ticks: Size = 0, peak: Amount = 0 }
 
-// Counts the tick that left the water like this.
-pub fn Toll.record(edit self, village: Village, water: Water) {
-  if water.floods(village) { @flooded_ticks += 1 }
-  @peak = max(@peak, water.levels[village.place])
+// Counts the next tick.
+pub fn Toll.record(edit self, level: Amount, is_flooded: Bool) {
+  if is_flooded { @flooded_ticks += 1 }
+  @peak = max(@peak, level)
 }
 
 // Whether each village's toll has counted just one more tick, which left the water like this.

@@ -5,7 +5,7 @@ import ./keeper { Keeper, are_by_line, is_met }
 import ./script { Actions, Turn }
 
 // `actions` has what the `at` lines do in this tick. The turns of the orders are added to it.
-pub inline fn tick_with_orders(edit exhibit: Exhibit, edit keeper: Keeper, edit actions: Actions) {
+pub fn tick_with_orders(edit exhibit: Exhibit, edit keeper: Keeper, edit actions: Actions) {
   // The exhibit ticks once, with the script's rain and jams, and the turns of both kinds of line.
   claim Exhibit.tick.calls.size == 1
   claim before Exhibit.tick(_, given) {
