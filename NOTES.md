@@ -15,29 +15,30 @@
 12. A village called `saved` would never flood if the run went on with no more rain or turns.
 
 ## Other rules that a user would notice
+### The water
 - Water spends at least one tick in each place, on top of the channels' delays.
 - Floodwater stays in its village until the channels take it away. A place with no channel out keeps all that it gets.
+- A fork rounds each share down, and the units left over go one each to the branches that lost the largest fractions. In a tie, the branch to the place listed first wins, and the sea comes last. To the same place, the shorter delay wins.
 - A fork carries nothing from one tick to the next, so under a steady trickle a narrow branch may never get a unit.
-- A script's lines may be in any order. Showers that overlap add up. Of the lines that set one gate in one tick, the last in the file wins, whether `at` or `when`.
-- An order fires when its condition has held at the end of K ticks running, counting from tick 1, and again only after a break. It sets the handle in the next tick, even if the handle is there already, so firing in the last tick does nothing.
-- `lit` and `dark` need a village, and `above` and `below` need a place with a gauge. A level of exactly L is neither above nor below.
+
+### Lamps, orders and jams
+- A long, steady rain lights a lamp only once enough has fallen to flood the village.
+- The forecast knows nothing of orders, and learns of their turns only by the gate's gauge.
+- An order counts its ticks from tick 1. It makes its turn even if the handle is there already, and firing in the last tick does nothing.
 - An overruled turn is still a turn: its order isn't listed as never having acted, and doesn't try again. It's called overruled even if the winning line set the same number.
-- The report compares the run with no gate turned if the script has an order or any `at … gate` line, even one after the run's end.
-- That comparison counts only the flooded ticks and the peaks within the run. Equal ticks get no line, however the peaks differ. A village is only `saved so far` while any water is coming, even too little to flood it, or to get over a sill on the way.
-- A route begins with the channel that the water is in, or whose sill it's above. So water that's only above the sill of a channel to the sea isn't coming to a village, though a higher channel from the same place leads there.
-- A gate is jammed in every tick that any of its jam lines covers, starting with the line's own tick. Its handle can still be set, and once free it moves toward wherever the handle is by then.
-- A jam isn't a turn: it overrules no order, and doesn't bring the comparison with no gate turned.
-- Lines after the run's end are reported before the run's output, and not at all if either file has a mistake. A shower or a jam that starts in time and outlasts the run isn't reported.
-- The controller knows how each gate starts, and learns of its changes only by its gauge. It assumes that one with no gauge stays as it started.
-- No gauge shows a jam, only the opening that it leaves. The controller reckons the tick just past by that opening, and forecasts as if every gate were free from the next tick on.
-- The forecast assumes that no more rain falls, so a long, steady rain lights a lamp only once enough has fallen to flood the village.
-- Water that's level with a bank isn't a flood, and lights no lamp.
+- Jams that overlap don't add up. A jam overrules no order, and shows in the output only by the gate's opening.
+
+### The report and the messages
 - A warning is the notice of the flood that ends it, even if the lamp was lit for a later one.
-- A warning that ends as a flood begins with the lamp dark isn't that flood's notice. It gets its own line, "but dry while it lasted".
+- A notice says that its lamp "stayed lit after the last flood" if the lamp was also lit in the tick before it.
+- A warning that lasts to the run's end is "dry so far", or "not flooded again so far" if there was a flood.
+- An `at … gate` line brings the comparison even if it's after the run's end.
+- The chart's last column may cover fewer ticks than the others, so steady rain can look lighter there.
+- Lines after the run's end leave the exit code at 0. They're reported before the run's output, and not at all if either file has a mistake. A shower or a jam that starts in time may outlast the run, and isn't reported.
+
+### The files
 - A line may end with LF, CR LF, CR or any of Unicode's other line breaks.
 - Tabs and all of Unicode's space characters (category Zs) separate words. A zero-width space doesn't.
 - A number's digits are all 0 to 9 or all ০ to ৯, and either kind may have a sign or leading zeros. Numbers are printed with 0 to 9. Digits in a name stay as typed, so `Pond1` and `Pond১` are two names.
 - A name is the same however its letters were typed, and is printed in Unicode's normal form (NFC). Capitals and joiners still count. Places and gates can't share one, and `sea` is reserved.
 - A run is refused if its rain, plus twice what its channels could carry, wouldn't fit in 63 bits.
-- Nothing else limits a river's size, its delays or its forecast.
-- The chart's last column may cover fewer ticks than the others, so steady rain can look lighter there.
