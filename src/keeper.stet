@@ -34,10 +34,9 @@ pub type Keeper {
   pub readonly orders: [Order],
   pub readonly streaks: List<Streak>,  // one for each order
   pub readonly due: List<Turn> = [],   // the turns of the orders that have just fired
-  pub readonly made: List<Turn> = [],  // the turns that were due in the tick just past
 }
   claim @streaks.size == @orders.size
-  claim if @orders.is_empty() { @due.is_empty() and @made.is_empty() }
+  claim if @orders.is_empty() { @due.is_empty() }
 
 pub fn Keeper.new(orders: [Order]) -> Keeper {
   claim result.orders == orders and result.due.is_empty()
@@ -48,7 +47,7 @@ pub fn Keeper.new(orders: [Order]) -> Keeper {
 
 // Judges the conditions at the end of a tick, to find the turns that are due in the next.
 pub inline fn Keeper.watch(edit self, controller: Controller) {
-  claim @orders == old @orders and @made == old @due
+  claim @orders == old @orders
   claim every index, order in @orders {
     @streaks[index].history
       == (old @streaks)[index].history + [is_met(order.condition, controller, controller.estimate)]
@@ -57,10 +56,8 @@ pub inline fn Keeper.watch(edit self, controller: Controller) {
   // An order fires when its condition has held for just its number of ticks, and at no other time.
   claim @due == fired(@orders, @streaks)
 
-  if @orders.is_empty() { return }
   for index, order in @orders { @streaks[index].record(holds(order.condition, controller)) }
 
-  swap(edit @made, edit @due)
   @due.clear()
   for index, order in @orders {
     invariant @due == fired(@orders[..index], @streaks)

@@ -23,8 +23,8 @@ pub fn run(river: River, script: Script) -> Text {
   var real = RealRun(river, script.orders)
   var chart = Chart(river, script.ticks), turn_list = TurnList(river)
   script.play((tick, edit actions) => {
+    turn_list.record(river, tick, real.keeper.due, actions.turns)
     real.tick(edit actions)
-    turn_list.record(river, tick, real.keeper.made, actions.turns)
     chart.record(river, tick, actions, real.exhibit)
   })
 

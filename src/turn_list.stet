@@ -12,10 +12,15 @@ pub fn TurnList.new(river: River) -> TurnList {
   TurnList { winners: List.filled(river.channels.size, Size(0)) }
 }
 
-// `ordered` has the orders' turns in this tick, and `turns` has all of its turns, as they're made.
-pub fn TurnList.record(edit self, river: River, tick: Size, ordered: [Turn], turns: [Turn]) {
+// `ordered` has the turns that orders make in this tick, and `scripted` those of its `at` lines.
+// Each is in the file's order, and the last line that sets a gate wins.
+pub fn TurnList.record(edit self, river: River, tick: Size, ordered: [Turn], scripted: [Turn]) {
   if ordered.is_empty() { return }
-  for turn in turns { @winners[turn.channel] = turn.line_number }
+  for turn in ordered { @winners[turn.channel] = turn.line_number }
+  for turn in scripted {
+    @winners[turn.channel] = max(@winners[turn.channel], turn.line_number)
+  }
+
   for turn in ordered {
     @acted.add(turn.line_number)
     gate = river.gate(turn.channel).name
